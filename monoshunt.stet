@@ -4,9 +4,13 @@ pub module
 
 must not panic
 
+import ./core/modulation
 import ./core/timing
 
 pub type Ticks = timing.Ticks
 
 pub type Timing = timing.Timing
 pub type BadTiming = timing.BadTiming
+pub type Wire = modulation.Wire
+pub type Amplitude = modulation.Amplitude
+pub type Angle = modulation.Angle
