@@ -33,12 +33,13 @@ pub data Widths { sector: Sector, longest: Ticks, middle: Ticks, shortest: Ticks
 
 // Whether the lengths are in order, and the time with all wires high is the time with all low, to
 // within a tick.
-pub spec fn Widths.is_balanced(self, span: Int) -> Bool {
+pub fn Widths.is_balanced(self, timing: Timing) -> Bool {
+  span = timing.span()
   @shortest <= @middle <= @longest <= span and span - 1 <= @longest + @shortest <= span
 }
 
 pub fn modulate(timing: Timing, amplitude: Amplitude, angle: Angle) -> Widths {
-  claim result.is_balanced(timing.span())
+  claim result.is_balanced(timing)
 
   sixths = Int(angle) * 6
   sector = Sector.all[sixths >> 16]
