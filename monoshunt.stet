@@ -5,6 +5,7 @@ pub module
 must not panic
 
 import ./core/modulation
+import ./core/settings
 import ./core/timing
 
 pub type Ticks = timing.Ticks
@@ -14,3 +15,5 @@ pub type BadTiming = timing.BadTiming
 pub type Wire = modulation.Wire
 pub type Amplitude = modulation.Amplitude
 pub type Angle = modulation.Angle
+pub type Settings = settings.Settings
+pub type Leg = settings.Leg

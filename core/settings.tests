@@ -1,0 +1,41 @@
+fn usual_timing() -> Timing {
+  Timing(period: 5000, dead_time: 100, settle_time: 150, sample_time: 50)
+}
+
+test "at zero voltage the three wires switch a window apart" {
+  expect plan(usual_timing(), 0, 0).settings.legs == [
+    Leg { low_off: 925, high_on: 1025, high_off: 3375, low_on: 3475 },
+    Leg { low_off: 1225, high_on: 1325, high_off: 3675, low_on: 3775 },
+    Leg { low_off: 1525, high_on: 1625, high_off: 3975, low_on: 4075 },
+  ]
+}
+
+test "at full voltage one high switch stays off, and the other's pause ends with the period" {
+  settings = plan(usual_timing(), 65_535, 16_384).settings
+  expect settings.leg(:b) == Leg { low_off: 0, high_on: 100, high_off: 4900, low_on: 5000 }
+  expect settings.leg(:c) == Leg { low_off: 2450, high_on: 2450, high_off: 2450, low_on: 2550 }
+}
+
+test "counting ticks finds each pulse as long as it was before the shift" (
+  amplitude: u16,
+  angle: u16,
+) {
+  timing = Timing(200, 4, 6, 2)
+  asked = modulate(timing, amplitude, angle)
+  settings = plan(timing, amplitude, angle).settings
+  sector = asked.sector
+  for (wire, width) in [
+    (sector.longest, asked.longest),
+    (sector.middle, asked.middle),
+    (sector.shortest, asked.shortest),
+  ] {
+    var high = 0, low = 0
+    for tick in 0..200 {
+      high += Int(settings.leg(wire).is_high_on(tick))
+      low += Int(settings.leg(wire).is_low_on(tick))
+    }
+
+    expect high == max(width - 4, 0)
+    expect low == 200 - width - 4
+  }
+}
