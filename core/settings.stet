@@ -33,6 +33,9 @@ pub data Settings {
 
   // For wires a, b and c.
   legs: [Leg; 3],
+
+  // The ticks at which the converter starts its two samples. A window that's too short has none.
+  triggers: [u16?; 2],
 }
 
 pub fn Settings.leg(self, wire: Wire) -> Leg { @legs[Int(wire)] }
@@ -41,7 +44,20 @@ pub spec fn Settings.is_safe(self, timing: Timing) -> Bool {
   @period == timing.period and every wire: Wire { @leg(wire).is_safe(timing) }
 }
 
+// The sector says which wire each sample is of.
 pub data Plan { settings: Settings, sector: Sector }
+
+// Whether a sample is a good one: from a settling time before its trigger until it's done, the
+// longest wire is high, the shortest is low, and the middle one is as given.
+pub spec fn Plan.is_steady(self, timing: Timing, trigger: Int, is_middle_high: Bool) -> Bool {
+  middle = @settings.leg(@sector.middle)
+  timing.settle_time <= trigger <= timing.period - timing.sample_time
+    and every tick in trigger - timing.settle_time..trigger + timing.sample_time {
+      @settings.leg(@sector.longest).is_high_on(tick)
+        and @settings.leg(@sector.shortest).is_low_on(tick)
+        and if is_middle_high { middle.is_high_on(tick) } else { middle.is_low_on(tick) }
+    }
+}
 
 // Works out one period's settings. It touches no hardware.
 pub fn plan(timing: Timing, amplitude: Amplitude, angle: Angle) -> Plan {
@@ -54,6 +70,12 @@ pub fn plan(timing: Timing, amplitude: Amplitude, angle: Angle) -> Plan {
   claim result.settings.leg(asked.sector.middle).has_width(timing, asked.middle)
   claim result.settings.leg(asked.sector.shortest).has_width(timing, asked.shortest)
 
+  // The converter is triggered only where its sample is good, and wherever the pulses have room.
+  claim if result.settings.triggers[0] is some(at) { result.is_steady(timing, at, false) }
+  claim if result.settings.triggers[1] is some(at) { result.is_steady(timing, at, true) }
+  claim (result.settings.triggers[0] is none) == (timing.span() - asked.middle < timing.window())
+  claim (result.settings.triggers[1] is none) == (asked.middle < timing.window())
+
   widths = modulate(timing, amplitude, angle)
   pulses = place(timing, widths)
   sector = widths.sector
@@ -61,7 +83,16 @@ pub fn plan(timing: Timing, amplitude: Amplitude, angle: Angle) -> Plan {
   var legs = [leg_for(timing, pulses.middle); 3]
   legs[Int(sector.longest)] = leg_for(timing, pulses.longest)
   legs[Int(sector.shortest)] = leg_for(timing, pulses.shortest)
-  Plan { settings: Settings { period: u16(timing.period), legs }, sector }
+
+  // The samples hug the middle pulse's rise, so that the currents change least between them.
+  edge = pulses.middle.rise
+  var triggers: [u16?; 2] = [none, none]
+  if pulses.has_first_window(timing) { triggers[0] = u16(edge - timing.sample_time) }
+  if pulses.has_second_window(timing) {
+    triggers[1] = u16(edge + timing.dead_time + timing.settle_time)
+  }
+
+  Plan { settings: Settings { period: u16(timing.period), legs, triggers }, sector }
 }
 
 fn leg_for(timing: Timing, pulse: Pulse) -> Leg {

@@ -39,3 +39,22 @@ test "counting ticks finds each pulse as long as it was before the shift" (
     expect low == 200 - width - 4
   }
 }
+
+test "the samples are on either side of the middle wire's rise" {
+  expect plan(usual_timing(), 0, 0).settings.triggers == [1175, 1475]
+}
+
+test "at full voltage, where two sectors meet, only one window is long enough" {
+  timing = Timing(period: 5000, dead_time: 100, settle_time: 250, sample_time: 50)
+  expect plan(timing, 65_535, 0).settings.triggers is [some(_), none]
+  expect plan(timing, 65_535, 10_923).settings.triggers is [none, some(_)]
+  expect plan(timing, 65_535, 5461).settings.triggers is [some(_), some(_)]
+}
+
+test "a window of a sixteenth of the span is open at every angle, even at full voltage" {
+  timing = Timing(period: 4900, dead_time: 100, settle_time: 150, sample_time: 50)
+  amplitude = each(u16(0), 30_000, 65_535)
+  for angle in 0..65_536 {
+    expect plan(timing, amplitude, u16(angle)).settings.triggers is [some(_), some(_)]
+  }
+}
