@@ -4,6 +4,7 @@ pub module
 
 must not panic
 
+import ./core/currents
 import ./core/modulation
 import ./core/settings
 import ./core/timing
@@ -17,3 +18,7 @@ pub type Amplitude = modulation.Amplitude
 pub type Angle = modulation.Angle
 pub type Settings = settings.Settings
 pub type Leg = settings.Leg
+pub type Sensor = currents.Sensor
+pub type Codes = currents.Codes
+pub type Currents = currents.Currents
+pub type Reading = currents.Reading

@@ -1,0 +1,95 @@
+// Rebuilds the three wires' currents from the two samples of one period.
+
+must not panic
+
+import ./modulation { Wire }
+import ./settings { Plan }
+
+// How the converter's codes stand for the current that the bridge draws from its supply.
+pub data Sensor {
+  zero_code: u16,
+  highest_code: u16,
+
+  // It's negative if the amplifier inverts.
+  microamps_per_code: i32,
+} where 0 < zero_code < highest_code and microamps_per_code != 0
+
+// In microamps. A current into the motor is positive.
+pub data Currents { a: Int, b: Int, c: Int }
+
+pub fn Currents.of(self, wire: Wire) -> Int {
+  match wire {
+    :a => @a
+    :b => @b
+    :c => @c
+  }
+}
+
+// What was measured in a period. Nothing here is an estimate, or left over from an earlier one.
+pub type Reading = all_three(Currents) | only_one(Wire, Int) | unmeasured
+
+// The converter's result for each of a period's two triggers, or none if it has none.
+pub type Codes = [u16?; 2]
+
+// Whether a sample may be believed. Without a trigger its code is stale, and a code at either end
+// of the converter's range only says that the current was at least that large.
+spec fn is_good(sensor: Sensor, plan: Plan, codes: Codes, sample: Int) -> Bool {
+  0 <= sample < 2
+    and plan.settings.triggers[sample] is not none
+    and codes[sample] is some(code)
+    and 0 < code < sensor.highest_code
+}
+
+// Whether the sensor, carrying this current, gives this code.
+spec fn explains(sensor: Sensor, code: u16?, microamps: Int) -> Bool {
+  code is some(n) and (n - sensor.zero_code) * sensor.microamps_per_code == microamps
+}
+
+pub fn reconstruct(sensor: Sensor, plan: Plan, codes: Codes) -> Reading {
+  spec first_is_good = is_good(sensor, plan, codes, 0)
+  spec second_is_good = is_good(sensor, plan, codes, 1)
+
+  // The sensor carries the currents of the wires that are high, and the three add up to nothing.
+  claim match result {
+    :all_three(currents) => first_is_good
+      and second_is_good
+      and currents.a + currents.b + currents.c == 0
+      and explains(sensor, codes[0], currents.of(plan.sector.longest))
+      and explains(
+        sensor,
+        codes[1],
+        currents.of(plan.sector.longest) + currents.of(plan.sector.middle),
+      )
+    :only_one(wire, current) => first_is_good != second_is_good
+      and if first_is_good {
+        wire == plan.sector.longest and explains(sensor, codes[0], current)
+      } else {
+        wire == plan.sector.shortest and explains(sensor, codes[1], -current)
+      }
+    :unmeasured => not first_is_good and not second_is_good
+  }
+
+  sector = plan.sector
+  first = sensor.microamps(plan.settings.triggers[0], codes[0])
+  second = sensor.microamps(plan.settings.triggers[1], codes[1])
+  match (first, second) {
+    (some(one_high), some(two_high)) => {
+      var currents = [two_high - one_high; 3]
+      currents[Int(sector.longest)] = one_high
+      currents[Int(sector.shortest)] = -two_high
+      :all_three(Currents { a: currents[0], b: currents[1], c: currents[2] })
+    }
+    (some(one_high), none) => :only_one(sector.longest, one_high)
+    (none, some(two_high)) => :only_one(sector.shortest, -two_high)
+    (none, none) => :unmeasured
+  }
+}
+
+// Any 16-bit code times any 32-bit scale.
+type Sample = Int where -(1 << 47) <= it <= 1 << 47
+
+fn Sensor.microamps(self, trigger: u16?, converted: u16?) -> Sample? {
+  code = try converted
+  if trigger is none or code == 0 or code >= @highest_code { return none }
+  (Int(code) - Int(@zero_code)) * Int(@microamps_per_code)
+}

@@ -1,0 +1,42 @@
+import ./settings
+import ./timing { Timing }
+
+const sensor_12_bit = Sensor { zero_code: 2048, highest_code: 4095, microamps_per_code: 10_000 }
+
+fn read_at(amplitude: u16, angle: u16, codes: Codes) -> Reading {
+  reconstruct(sensor_12_bit, settings.plan(Timing(5000, 100, 250, 50), amplitude, angle), codes)
+}
+
+// The plain version of the sensor adds up the wires that are high at the trigger.
+fn code_at(plan: Plan, trigger: u16?, currents: Currents) -> u16? {
+  tick = try trigger
+  total =
+    Wire.all.filter(wire => plan.settings.leg(wire).is_high_on(tick)).sum(wire => currents.of(wire))
+  u16(2048 + total / 10_000)
+}
+
+test "the three currents come back in every sector" {
+  plan = settings.plan(Timing(5000, 100, 250, 50), each(u16(0), 50_000), u16(each(0..16) * 4096))
+  currents = Currents { a: 3_000_000, b: -7_000_000, c: 4_000_000 }
+  [first, second] = plan.settings.triggers
+  codes = [code_at(plan, first, currents), code_at(plan, second, currents)]
+  expect reconstruct(sensor_12_bit, plan, codes) == :all_three(currents)
+}
+
+test "a code left over from a window that's now too short is ignored" {
+  expect read_at(65_535, 0, [2148, 2348]) == :only_one(:a, 1_000_000)
+  expect read_at(65_535, 10_923, [2148, 2348]) == :only_one(:c, -3_000_000)
+}
+
+test "a clipped or missing sample isn't a measurement" {
+  bad: u16? = each(none, 0, 4095, 65_535)
+  expect read_at(0, 0, [bad, 4094]) == :only_one(:c, -20_460_000)
+  expect read_at(0, 0, [1, bad]) == :only_one(:a, -20_470_000)
+  expect read_at(0, 0, [bad, bad]) == :unmeasured
+}
+
+test "an amplifier may invert" {
+  sensor = Sensor { ..sensor_12_bit, microamps_per_code: -10_000 }
+  expect reconstruct(sensor, settings.plan(Timing(5000, 100, 250, 50), 0, 0), [2047, 2045])
+    == :all_three(Currents { a: 10_000, b: 20_000, c: -30_000 })
+}
