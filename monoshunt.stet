@@ -6,7 +6,7 @@ must not panic
 
 import ./core/currents
 import ./core/modulation
-import ./core/settings
+import ./core/settings { Plan }
 import ./core/timing
 
 pub type Ticks = timing.Ticks
@@ -49,4 +49,86 @@ pub port Bridge {
 
   // Clears the latch, unless the current is still too high.
   clear_trip()
+}
+
+// A driver that's starting enables the switches once it has been given a voltage.
+pub type State = stopped | starting | running
+
+pub type Problem = not_started
+
+pub Problem is Shown {
+  fn text(self) -> Text {
+    match self {
+      :not_started => "the driver hasn't been started"
+    }
+  }
+}
+
+// Once it's started, call `read_currents` and then `set_voltage` each time that a period starts.
+pub type Driver {
+  pub readonly state: State = :stopped,
+  timing: Timing,
+  sensor: Sensor,
+
+  // These mirror the timer, which has one plan waiting while it runs another. Samples arrive two
+  // periods after their plan was made, and only that plan says which wires they're of.
+  loaded: Plan? = none,
+  active: Plan? = none,
+}
+  claim every method {
+    before Bridge.load(sent) { sent.is_safe(old @timing) }
+  }
+
+pub fn Driver.new(timing: Timing, sensor: Sensor) -> Driver { Driver { timing, sensor } }
+
+// Returns the amplitude that gives this peak voltage between two wires, or none if the supply can't
+// deliver it.
+pub fn Driver.amplitude_for(self, millivolts: u32, supply_millivolts: u32) -> Amplitude? {
+  modulation.amplitude_for(@timing, millivolts, supply_millivolts)
+}
+
+// Lets the next `set_voltage` enable the switches.
+pub fn Driver.start(edit self) {
+  if @state == :stopped { @state = :starting }
+}
+
+// Turns all six switches off at once, and lets the motor coast.
+pub fn Driver.stop(edit self) uses Bridge {
+  claim Bridge.disable called
+
+  Bridge.disable()
+  @loaded = none
+  @active = none
+  @state = :stopped
+}
+
+// Returns what was measured in the period that has just ended.
+pub fn Driver.read_currents(edit self) -> Reading fails Problem uses Bridge {
+  @check_started()
+  codes = Bridge.codes()
+  finished = replace(edit @active, @loaded) else return :unmeasured
+  currents.reconstruct(@sensor, finished, codes)
+}
+
+// Sets the voltage from the next period on.
+pub fn Driver.set_voltage(edit self, amplitude: Amplitude, angle: Angle) fails Problem uses Bridge {
+  claim before Bridge.load(sent) {
+    sent == settings.plan(old @timing, amplitude, angle).settings
+  }
+
+  claim if succeeds { Bridge.load called and @state == :running }
+  claim before Bridge.enable() { old @state == :starting and Bridge.load called }
+
+  @check_started()
+  plan = settings.plan(@timing, amplitude, angle)
+  Bridge.load(plan.settings)
+  @loaded = plan
+  if @state == :starting {
+    Bridge.enable()
+    @state = :running
+  }
+}
+
+fn Driver.check_started(self) fails Problem {
+  if @state == :stopped { fail :not_started }
 }

@@ -1,0 +1,141 @@
+import ./simulator { Board, Hardware, Motor }
+
+const test_sensor = Sensor { zero_code: 2048, highest_code: 4095, microamps_per_code: 10_000 }
+const steady = Currents { a: 3_000_000, b: -7_000_000, c: 4_000_000 }
+
+// The windows are wide, so that high voltages often shut one.
+fn test_timing() -> Timing {
+  Timing(period: 100, dead_time: 2, settle_time: 13, sample_time: 3)
+}
+
+// A driver on a simulated board.
+type Rig { driver: Driver, board: Board }
+
+// The motor's currents hardly change from `steady`, so a right reading is exact.
+fn Rig.new(timing: Timing = test_timing()) -> Rig {
+  hardware = Hardware { timing, sensor: test_sensor, ticks_per_second: 2e6 }
+  motor = Motor { henries: 1e9, is_jammed: true, amps: [3.0, -7.0, 4.0] }
+  Rig { driver: Driver(timing, test_sensor), board: Board(hardware, motor) }
+}
+
+fn Rig.start(edit self) {
+  with Bridge = edit @board { @driver.start() }
+}
+
+fn Rig.stop(edit self) {
+  with Bridge = edit @board { @driver.stop() }
+}
+
+// Runs to the end of the period, and returns whether any switch was on.
+fn Rig.finish_period(edit self) -> Bool {
+  var was_on = false
+  loop {
+    @board.run_tick()
+    was_on = was_on or @board.switches().any(side => side != :neither)
+    if @board.tick == 0 { return was_on }
+  }
+}
+
+// Waits for the next period, and does what its interrupt would.
+fn Rig.cycle(edit self, amplitude: Amplitude, angle: Angle) -> Reading {
+  _ = @finish_period()
+  with Bridge = edit @board {
+    reading = @driver.read_currents()
+    @driver.set_voltage(amplitude, angle)
+    reading
+  }
+}
+
+fn running_rig() -> Rig {
+  var rig = Rig()
+  rig.start()
+  for _ in 0..3 { _ = rig.cycle(0, 0) }
+  rig
+}
+
+fn is_true(reading: Reading) -> Bool {
+  match reading {
+    :all_three(found) => found == steady
+    :only_one(wire, microamps) => microamps == steady.of(wire)
+    :unmeasured => false
+  }
+}
+
+test "nothing moves until the driver is started and given a voltage" {
+  var rig = Rig()
+  expect rig.cycle(1000, 0) fails :not_started
+  rig.start()
+  expect not rig.finish_period()
+  _ = rig.cycle(1000, 0)
+  expect not rig.finish_period()
+  expect rig.finish_period()
+}
+
+test "the first currents arrive two periods after the first voltage" {
+  var rig = Rig()
+  rig.start()
+  expect rig.cycle(0, 0) == :unmeasured
+  expect rig.cycle(0, 0) == :unmeasured
+  expect rig.cycle(0, 0) == :all_three(steady)
+}
+
+test "readings are true however the voltage jumps" (voltages: List<(Amplitude, Angle)>) {
+  var rig = running_rig()
+  for (amplitude, angle) in voltages + [(0, 0), (0, 0)] {
+    expect is_true(rig.cycle(amplitude, angle))
+  }
+
+  expect rig.board.spoiled_samples == 0
+}
+
+test "readings are true all the way around, with any timing" {
+  var rig = Rig(each(Timing(9, 1, 0, 1), Timing(41, 1, 5, 4), Timing(60, 10, 0, 1), test_timing()))
+  amplitude = each(u16(0), 30_000, 55_000, 65_535)
+  rig.start()
+  for step in 0..130 {
+    reading = rig.cycle(amplitude, u16.wrap(step * 24_064))
+    expect if step < 2 { reading == :unmeasured } else { is_true(reading) }
+  }
+
+  expect rig.board.spoiled_samples == 0
+}
+
+test "a shut window costs two wires' readings for just its own period" {
+  var rig = running_rig()
+  expect rig.cycle(65_535, 0) == :all_three(steady)
+  expect rig.cycle(65_535, 10_923) == :all_three(steady)
+  expect rig.cycle(0, 0) == :only_one(:a, steady.a)
+  expect rig.cycle(0, 0) == :only_one(:c, steady.c)
+  expect rig.cycle(0, 0) == :all_three(steady)
+}
+
+test "a voltage that isn't set again repeats, and is still measured" {
+  var rig = running_rig()
+  _ = rig.cycle(20_000, 30_000)
+  for _ in 0..3 {
+    expect rig.finish_period()
+    with Bridge = edit rig.board { expect rig.driver.read_currents() == :all_three(steady) }
+  }
+}
+
+test "stopping turns everything off, and a restart reports nothing from before it" {
+  var rig = running_rig()
+  rig.stop()
+  expect not rig.finish_period()
+  rig.start()
+  expect rig.cycle(0, 0) == :unmeasured
+  expect rig.cycle(0, 0) == :unmeasured
+  expect rig.cycle(0, 0) == :all_three(steady)
+}
+
+test "the switches deliver the millivolts that were asked for" {
+  // Through 4 ohms, 34.641 V between wires is a peak of 5 A.
+  timing = Timing(1000, 1, 10, 5)
+  hardware = Hardware { timing, sensor: test_sensor, ticks_per_second: 2e7, supply_volts: 100.0 }
+  board = Board(hardware, Motor { henries: 0.002, is_jammed: true })
+  var rig = Rig { driver: Driver(timing, test_sensor), board }
+  amplitude = try rig.driver.amplitude_for(34_641, 100_000)
+  rig.start()
+  for _ in 0..80 { _ = rig.cycle(amplitude, 21_845) }
+  for wire, amps in [-2.5, 5.0, -2.5] { expect (rig.board.motor.amps[wire] - amps).abs() < 0.1 }
+}
