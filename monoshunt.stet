@@ -51,15 +51,24 @@ pub port Bridge {
   clear_trip()
 }
 
-// A driver that's starting enables the switches once it has been given a voltage.
-pub type State = stopped | starting | running
+// Call this from the overcurrent interrupt. It takes no Driver, so it may cut into any of a
+// driver's calls, and none but `clear_fault` can undo it.
+pub fn on_overcurrent() uses Bridge {
+  claim Bridge.trip called
 
-pub type Problem = not_started
+  Bridge.trip()
+}
+
+// A driver that's starting enables the switches once it has been given a voltage.
+pub type State = stopped | starting | running | faulted(Problem)
+
+pub type Problem = not_started | overcurrent
 
 pub Problem is Shown {
   fn text(self) -> Text {
     match self {
       :not_started => "the driver hasn't been started"
+      :overcurrent => "an overcurrent has latched the switches off"
     }
   }
 }
@@ -79,6 +88,20 @@ pub type Driver {
     before Bridge.load(sent) { sent.is_safe(old @timing) }
   }
 
+  // A fault is latched. Nothing but `clear_fault` ends it, or lets the switches move again.
+  claim every pub method except [clear_fault] { Bridge.clear_trip never called }
+  claim every pub method except [clear_fault] {
+    if old @state is :faulted(_) { @state == old @state and Bridge.enable never called }
+  }
+
+  // A call that sees the latch set ends in a fault, with the switches disabled too.
+  claim every pub method {
+    if Bridge.is_tripped() returned true { @state == :faulted(:overcurrent) }
+  }
+  claim every pub method {
+    if @state != old @state and @state is :faulted(_) { Bridge.disable called }
+  }
+
 pub fn Driver.new(timing: Timing, sensor: Sensor) -> Driver { Driver { timing, sensor } }
 
 // Returns the amplitude that gives this peak voltage between two wires, or none if the supply can't
@@ -87,25 +110,42 @@ pub fn Driver.amplitude_for(self, millivolts: u32, supply_millivolts: u32) -> Am
   modulation.amplitude_for(@timing, millivolts, supply_millivolts)
 }
 
-// Lets the next `set_voltage` enable the switches.
-pub fn Driver.start(edit self) {
+// Lets the next `set_voltage` enable the switches. It fails while there's a fault.
+pub fn Driver.start(edit self) fails Problem uses Bridge {
+  if @state is :faulted(problem) { fail problem }
+  @check_latch()
   if @state == :stopped { @state = :starting }
 }
 
-// Turns all six switches off at once, and lets the motor coast.
+// Turns all six switches off at once, and lets the motor coast. A fault stays.
 pub fn Driver.stop(edit self) uses Bridge {
   claim Bridge.disable called
 
-  Bridge.disable()
-  @loaded = none
-  @active = none
-  @state = :stopped
+  @shut_down(if @state is :faulted(_) { @state } else { :stopped })
+}
+
+// Forgets a fault and leaves the driver stopped. It fails if the current is still too high.
+pub fn Driver.clear_fault(edit self) fails Problem uses Bridge {
+  // The latch may be all that's holding the switches off, if no call has noticed it yet.
+  claim before Bridge.clear_trip() { Bridge.disable called }
+  claim Bridge.enable never called
+  claim @state == if succeeds { :stopped } else { :faulted(:overcurrent) }
+
+  @shut_down(:stopped)
+  Bridge.clear_trip()
+  @check_latch()
 }
 
 // Returns what was measured in the period that has just ended.
 pub fn Driver.read_currents(edit self) -> Reading fails Problem uses Bridge {
+  // A trip cuts the windows short, so the latch has to be seen clear after the samples are in.
+  claim if succeeds {
+    after Bridge.codes() returned _ { Bridge.is_tripped() returned false }
+  }
+
   @check_started()
   codes = Bridge.codes()
+  @check_latch()
   finished = replace(edit @active, @loaded) else return :unmeasured
   currents.reconstruct(@sensor, finished, codes)
 }
@@ -127,8 +167,28 @@ pub fn Driver.set_voltage(edit self, amplitude: Amplitude, angle: Angle) fails P
     Bridge.enable()
     @state = :running
   }
+
+  @check_latch()
 }
 
 fn Driver.check_started(self) fails Problem {
-  if @state == :stopped { fail :not_started }
+  match @state {
+    :stopped => fail :not_started
+    :faulted(problem) => fail problem
+    :starting | :running => {}
+  }
+}
+
+fn Driver.check_latch(edit self) fails Problem {
+  if Bridge.is_tripped() {
+    @shut_down(:faulted(:overcurrent))
+    fail :overcurrent
+  }
+}
+
+fn Driver.shut_down(edit self, state: State) {
+  Bridge.disable()
+  @loaded = none
+  @active = none
+  @state = state
 }

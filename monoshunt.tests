@@ -139,3 +139,142 @@ test "the switches deliver the millivolts that were asked for" {
   for _ in 0..80 { _ = rig.cycle(amplitude, 21_845) }
   for wire, amps in [-2.5, 5.0, -2.5] { expect (rig.board.motor.amps[wire] - amps).abs() < 0.1 }
 }
+
+fn Rig.clear_fault(edit self) {
+  with Bridge = edit @board { @driver.clear_fault() }
+}
+
+fn Rig.trip(edit self) {
+  with Bridge = edit @board { on_overcurrent() }
+}
+
+test "an overcurrent turns everything off on the next tick, before the driver runs again" {
+  var rig = running_rig()
+  for _ in 0..each(0..100) { rig.board.run_tick() }
+  rig.trip()
+  expect not rig.finish_period()
+  expect rig.cycle(0, 0) fails :overcurrent
+}
+
+test "a fault stays until it's cleared, and then the driver has to be started" {
+  var rig = running_rig()
+  rig.trip()
+  expect rig.cycle(0, 0) fails :overcurrent
+  rig.stop()
+  expect rig.start() fails :overcurrent
+  expect rig.cycle(0, 0) fails :overcurrent
+  rig.clear_fault()
+  expect rig.cycle(0, 0) fails :not_started
+  expect not rig.finish_period()
+
+  rig.start()
+  for _ in 0..2 { expect rig.cycle(0, 0) == :unmeasured }
+  expect rig.cycle(0, 0) == :all_three(steady)
+}
+
+test "clearing a trip that the driver hasn't seen doesn't bring the switches back" {
+  var rig = running_rig()
+  rig.trip()
+  rig.clear_fault()
+  for _ in 0..2 { expect not rig.finish_period() }
+}
+
+test "a new driver can't start a board that has tripped" {
+  var rig = running_rig()
+  rig.trip()
+  rig.driver = Driver(test_timing(), test_sensor)
+  expect rig.start() fails :overcurrent
+}
+
+test "a fault can't be cleared while the current is still too high" {
+  var rig = running_rig()
+  expect rig.board.run_until_interrupt() == :period_started  // The rig leaves this one pending.
+  rig.board.motor.amps = [20.0, -10.0, -10.0]
+  expect rig.board.run_until_interrupt() == :overcurrent
+  rig.trip()
+  expect rig.clear_fault() fails :overcurrent
+  expect rig.start() fails :overcurrent
+}
+
+// A board on which something else happens just before one of the driver's operations.
+type Preempted { board: Board, operations_left: Int }
+
+fn Preempted.count(edit self) {
+  if @operations_left == 0 {
+    with Bridge = edit @board { on_overcurrent() }
+  }
+
+  @operations_left -= 1
+}
+
+Preempted is Bridge {
+  fn load(edit self, settings: Settings) {
+    @count()
+    with Bridge = edit @board { Bridge.load(settings) }
+  }
+
+  fn codes(edit self) -> Codes {
+    @count()
+    with Bridge = edit @board { Bridge.codes() }
+  }
+
+  fn period_number(edit self) -> u32 {
+    @count()
+    with Bridge = edit @board { Bridge.period_number() }
+  }
+
+  fn enable(edit self) {
+    @count()
+    with Bridge = edit @board { Bridge.enable() }
+  }
+
+  fn disable(edit self) {
+    @count()
+    with Bridge = edit @board { Bridge.disable() }
+  }
+
+  fn trip(edit self) {
+    @count()
+    with Bridge = edit @board { Bridge.trip() }
+  }
+
+  fn is_tripped(edit self) -> Bool {
+    @count()
+    with Bridge = edit @board { Bridge.is_tripped() }
+  }
+
+  fn clear_trip(edit self) {
+    @count()
+    with Bridge = edit @board { Bridge.clear_trip() }
+  }
+}
+
+// Starts the driver and handles one period, with a preemption if the count runs out.
+fn Rig.preempted_cycle(edit self, edit operations_left: Int) -> Reading? {
+  var bridge = Preempted { board: @board, operations_left }, reading: Reading? = none
+  with Bridge = edit bridge {
+    {
+      @driver.start()
+      reading = @driver.read_currents()
+      @driver.set_voltage(0, 0)
+    } catch _ {}
+  }
+
+  @board = bridge.board
+  operations_left = bridge.operations_left
+  reading
+}
+
+test "the interrupt wins wherever it cuts into the driver, even as that enables the switches" {
+  var rig = Rig(), operations_left = each(0..24)
+  while operations_left >= 0 {
+    _ = rig.finish_period()
+    _ = rig.preempted_cycle(edit operations_left)
+  }
+
+  for _ in 0..3 {
+    expect not rig.finish_period()
+    expect rig.preempted_cycle(edit operations_left) is none
+    expect rig.driver.state == :faulted(:overcurrent)
+  }
+}
