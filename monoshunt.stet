@@ -62,13 +62,14 @@ pub fn on_overcurrent() uses Bridge {
 // A driver that's starting enables the switches once it has been given a voltage.
 pub type State = stopped | starting | running | faulted(Problem)
 
-pub type Problem = not_started | overcurrent
+pub type Problem = not_started | overcurrent | missed_deadline
 
 pub Problem is Shown {
   fn text(self) -> Text {
     match self {
       :not_started => "the driver hasn't been started"
       :overcurrent => "an overcurrent has latched the switches off"
+      :missed_deadline => "the driver fell out of step with the timer, and turned the switches off"
     }
   }
 }
@@ -83,6 +84,10 @@ pub type Driver {
   // periods after their plan was made, and only that plan says which wires they're of.
   loaded: Plan? = none,
   active: Plan? = none,
+
+  // The period in which the mirror is right. If a call comes in any other, the timer has run a plan
+  // that the driver didn't expect.
+  period_number: u32 = 0,
 }
   claim every method {
     before Bridge.load(sent) { sent.is_safe(old @timing) }
@@ -136,21 +141,46 @@ pub fn Driver.clear_fault(edit self) fails Problem uses Bridge {
   @check_latch()
 }
 
-// Returns what was measured in the period that has just ended.
+// Returns what was measured in the period that has just ended. A running driver has to get exactly
+// one such call in each period, or it faults.
 pub fn Driver.read_currents(edit self) -> Reading fails Problem uses Bridge {
   // A trip cuts the windows short, so the latch has to be seen clear after the samples are in.
   claim if succeeds {
     after Bridge.codes() returned _ { Bridge.is_tripped() returned false }
   }
 
+  // Likewise, it has to be seen that the samples weren't from some later period.
+  claim if succeeds and old @state == :running {
+    @period_number == (old @period_number) +% 1
+      and last Bridge.period_number() returned now
+      and now == @period_number
+  }
+
+  claim before Bridge.codes() { Bridge.period_number never called }
+
+  // Only good samples of the plan that ran in that period are reported.
+  claim if succeeds {
+    if old @state == :running and old @active is some(finished) {
+      last Bridge.codes() returned codes
+        and result == currents.reconstruct(@sensor, finished, codes)
+    } else {
+      result == :unmeasured
+    }
+  }
+
   @check_started()
   codes = Bridge.codes()
   @check_latch()
+  if @state == :starting { return :unmeasured }
+
+  @period_number = @period_number +% 1
+  @check_deadline()
   finished = replace(edit @active, @loaded) else return :unmeasured
   currents.reconstruct(@sensor, finished, codes)
 }
 
-// Sets the voltage from the next period on.
+// Sets the voltage from the next period on. It faults unless it's done within the same period as
+// the `read_currents` before it.
 pub fn Driver.set_voltage(edit self, amplitude: Amplitude, angle: Angle) fails Problem uses Bridge {
   claim before Bridge.load(sent) {
     sent == settings.plan(old @timing, amplitude, angle).settings
@@ -159,7 +189,19 @@ pub fn Driver.set_voltage(edit self, amplitude: Amplitude, angle: Angle) fails P
   claim if succeeds { Bridge.load called and @state == :running }
   claim before Bridge.enable() { old @state == :starting and Bridge.load called }
 
+  // It succeeds only if the period hadn't ended when the settings were in.
+  claim if succeeds {
+    last Bridge.period_number() returned now
+      and now == @period_number
+      and (old @state == :starting or now == old @period_number)
+  }
+
+  claim after Bridge.load(_) returned _ {
+    Bridge.is_tripped() returned true or Bridge.period_number called
+  }
+
   @check_started()
+  if @state == :starting { @period_number = Bridge.period_number() }
   plan = settings.plan(@timing, amplitude, angle)
   Bridge.load(plan.settings)
   @loaded = plan
@@ -169,6 +211,7 @@ pub fn Driver.set_voltage(edit self, amplitude: Amplitude, angle: Angle) fails P
   }
 
   @check_latch()
+  @check_deadline()
 }
 
 fn Driver.check_started(self) fails Problem {
@@ -180,10 +223,16 @@ fn Driver.check_started(self) fails Problem {
 }
 
 fn Driver.check_latch(edit self) fails Problem {
-  if Bridge.is_tripped() {
-    @shut_down(:faulted(:overcurrent))
-    fail :overcurrent
-  }
+  if Bridge.is_tripped() { @fault(:overcurrent) }
+}
+
+fn Driver.check_deadline(edit self) fails Problem {
+  if Bridge.period_number() != @period_number { @fault(:missed_deadline) }
+}
+
+fn Driver.fault(edit self, problem: Problem) fails Problem {
+  @shut_down(:faulted(problem))
+  fail problem
 }
 
 fn Driver.shut_down(edit self, state: State) {

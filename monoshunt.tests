@@ -27,14 +27,16 @@ fn Rig.stop(edit self) {
 }
 
 // Runs to the end of the period, and returns whether any switch was on.
-fn Rig.finish_period(edit self) -> Bool {
+fn run_to_period_end(edit board: Board) -> Bool {
   var was_on = false
   loop {
-    @board.run_tick()
-    was_on = was_on or @board.switches().any(side => side != :neither)
-    if @board.tick == 0 { return was_on }
+    board.run_tick()
+    was_on = was_on or board.switches().any(side => side != :neither)
+    if board.tick == 0 { return was_on }
   }
 }
+
+fn Rig.finish_period(edit self) -> Bool { run_to_period_end(edit @board) }
 
 // Waits for the next period, and does what its interrupt would.
 fn Rig.cycle(edit self, amplitude: Amplitude, angle: Angle) -> Reading {
@@ -197,11 +199,15 @@ test "a fault can't be cleared while the current is still too high" {
 }
 
 // A board on which something else happens just before one of the driver's operations.
-type Preempted { board: Board, operations_left: Int }
+type Preempted { board: Board, event: Event, operations_left: Int }
+type Event = overcurrent | period_ends
 
 fn Preempted.count(edit self) {
   if @operations_left == 0 {
-    with Bridge = edit @board { on_overcurrent() }
+    match @event {
+      :overcurrent => with Bridge = edit @board { on_overcurrent() }
+      :period_ends => _ = run_to_period_end(edit @board)
+    }
   }
 
   @operations_left -= 1
@@ -250,13 +256,14 @@ Preempted is Bridge {
 }
 
 // Starts the driver and handles one period, with a preemption if the count runs out.
-fn Rig.preempted_cycle(edit self, edit operations_left: Int) -> Reading? {
-  var bridge = Preempted { board: @board, operations_left }, reading: Reading? = none
+fn Rig.preempted_cycle(edit self, event: Event, edit operations_left: Int) -> Reading? {
+  angle = u16.wrap(Int(@board.periods) * 24_064)  // Each period is in a new sector.
+  var bridge = Preempted { board: @board, event, operations_left }, reading: Reading? = none
   with Bridge = edit bridge {
     {
       @driver.start()
       reading = @driver.read_currents()
-      @driver.set_voltage(0, 0)
+      @driver.set_voltage(30_000, angle)
     } catch _ {}
   }
 
@@ -269,12 +276,107 @@ test "the interrupt wins wherever it cuts into the driver, even as that enables 
   var rig = Rig(), operations_left = each(0..24)
   while operations_left >= 0 {
     _ = rig.finish_period()
-    _ = rig.preempted_cycle(edit operations_left)
+    _ = rig.preempted_cycle(:overcurrent, edit operations_left)
   }
 
   for _ in 0..3 {
     expect not rig.finish_period()
-    expect rig.preempted_cycle(edit operations_left) is none
+    expect rig.preempted_cycle(:overcurrent, edit operations_left) is none
     expect rig.driver.state == :faulted(:overcurrent)
   }
+}
+
+test "wherever the driver runs out of time, it faults before it can report a wrong current" {
+  var rig = running_rig(), operations_left = each(0..14)
+  for _ in 0..4 {
+    _ = rig.finish_period()
+    if rig.preempted_cycle(:period_ends, edit operations_left) is some(reading) {
+      expect is_true(reading)
+    }
+  }
+
+  expect rig.driver.state == :faulted(:missed_deadline)
+  expect not rig.finish_period()
+}
+
+test "a late start either faults or measures truly" {
+  var rig = Rig(), operations_left = each(0..8)
+  for _ in 0..5 {
+    if rig.preempted_cycle(:period_ends, edit operations_left) is some(reading) {
+      expect reading == :unmeasured or is_true(reading)
+    }
+
+    was_on = rig.finish_period()
+    expect not was_on or rig.driver.state == :running
+  }
+}
+
+test "a skipped period is a fault, which latches like an overcurrent" {
+  var rig = running_rig()
+  _ = rig.finish_period()
+  expect rig.cycle(0, 0) fails :missed_deadline
+  expect not rig.finish_period()
+  expect rig.start() fails :missed_deadline
+  rig.clear_fault()
+  rig.start()
+  for _ in 0..2 { expect rig.cycle(0, 0) == :unmeasured }
+  expect rig.cycle(0, 0) == :all_three(steady)
+}
+
+test "reading twice in one period is a fault" {
+  var rig = running_rig()
+  with Bridge = edit rig.board { expect rig.driver.read_currents() fails :missed_deadline }
+}
+
+test "the period number may wrap around" {
+  var rig = Rig()
+  rig.board.periods = u32.max_value() - 4
+  rig.start()
+  for _ in 0..2 { _ = rig.cycle(0, 0) }
+  for _ in 0..6 { expect rig.cycle(0, 0) == :all_three(steady) }
+}
+
+type Step =
+  | cycle(Amplitude, Angle)
+  | run_a_while(Angle)
+  | wait(u8)
+  | start
+  | stop
+  | trip
+  | clear_fault
+
+test "whatever is called when, readings are true and a trip holds until a clear and a start" (
+  steps: List<Step>,
+) {
+  var rig = running_rig(), is_latched = false, is_started = true
+  for step in steps {
+    match step {
+      :cycle(amplitude, angle) => rig.check_cycle(amplitude, angle)
+      :run_a_while(angle) => for i in 0..4 { rig.check_cycle(60_000, angle +% u16(i * 11_000)) }
+      :wait(ticks) => for _ in 0..Int(ticks) { rig.board.run_tick() }
+      :start => {
+        rig.start() catch _ {}
+        is_started = not is_latched
+      }
+      :stop => {
+        rig.stop()
+        is_started = false
+      }
+      :trip => {
+        rig.trip()
+        (is_latched, is_started) = (true, false)
+      }
+      :clear_fault => {
+        rig.clear_fault()
+        (is_latched, is_started) = (false, false)
+      }
+    }
+
+    if not is_started { expect not rig.finish_period() }
+  }
+}
+
+fn Rig.check_cycle(edit self, amplitude: Amplitude, angle: Angle) {
+  reading = @cycle(amplitude, angle) catch _ { return }
+  expect reading == :unmeasured or is_true(reading)
 }
