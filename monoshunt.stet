@@ -4,6 +4,7 @@ pub module
 
 must not panic
 
+import cost
 import ./core/currents
 import ./core/modulation
 import ./core/settings { Plan }
@@ -106,6 +107,9 @@ pub type Driver {
   claim every pub method {
     if @state != old @state and @state is :faulted(_) { Bridge.disable called }
   }
+
+  // Each call does a fixed amount of work, apart from the hardware's.
+  claim every pub method { cost.steps() <= 32 }
 
 pub fn Driver.new(timing: Timing, sensor: Sensor) -> Driver { Driver { timing, sensor } }
 

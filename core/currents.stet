@@ -2,6 +2,7 @@
 
 must not panic
 
+import cost
 import ./modulation { Wire }
 import ./settings { Plan }
 
@@ -68,6 +69,10 @@ pub fn reconstruct(sensor: Sensor, plan: Plan, codes: Codes) -> Reading {
       }
     :unmeasured => not first_is_good and not second_is_good
   }
+
+  // The work has a fixed limit, whatever the input.
+  claim cost.steps() <= 16
+  claim never allocates
 
   sector = plan.sector
   first = sensor.microamps(plan.settings.triggers[0], codes[0])

@@ -2,6 +2,7 @@
 
 must not panic
 
+import cost
 import ./modulation { Amplitude, Angle, Sector, Wire, modulate }
 import ./shifting { Pulse, place }
 import ./timing { Timing }
@@ -75,6 +76,10 @@ pub fn plan(timing: Timing, amplitude: Amplitude, angle: Angle) -> Plan {
   claim if result.settings.triggers[1] is some(at) { result.is_steady(timing, at, true) }
   claim (result.settings.triggers[0] is none) == (timing.span() - asked.middle < timing.window())
   claim (result.settings.triggers[1] is none) == (asked.middle < timing.window())
+
+  // The work has a fixed limit, whatever the input.
+  claim cost.steps() <= 16
+  claim never allocates
 
   widths = modulate(timing, amplitude, angle)
   pulses = place(timing, widths)

@@ -1,0 +1,71 @@
+// Times the driver's work for one period, and fails if it wouldn't leave most of the period free.
+
+import monoshunt { Bridge, Codes, Driver, Sensor, Settings, Timing }
+
+// A switching period at 20 kHz is 50 us. The driver may have a twentieth of that, even unoptimized.
+const budget_ns = 2500.0
+
+// Hardware that takes no time. Its codes depend on all of the settings, so no work can be skipped.
+type Registers { periods: u32 = 0, mixed: u16 = 0 }
+
+Registers is Bridge {
+  fn load(edit self, settings: Settings) {
+    for leg in settings.legs {
+      @mixed = @mixed +% leg.low_off +% leg.high_on +% leg.high_off +% leg.low_on
+    }
+
+    for trigger in settings.triggers {
+      if trigger is some(tick) { @mixed = @mixed +% tick }
+    }
+  }
+
+  fn codes(self) -> Codes { [@mixed >> 4, @mixed & 0xfff] }
+  fn period_number(self) -> u32 { @periods }
+  fn enable(self) {}
+  fn disable(self) {}
+  fn trip(self) {}
+  fn is_tripped(self) -> Bool { false }
+  fn clear_trip(self) {}
+}
+
+// Runs every angle, in a scattered order, and returns a sum of the readings.
+fn sweep(edit driver: Driver, edit registers: Registers, amplitude: u16) -> Int {
+  var total = 0, angle: u16 = 0
+  for _ in 0..65_536 {
+    registers.periods = registers.periods +% 1
+    angle = angle *% 25_173 +% 13_849
+    with Bridge = edit registers {
+      match driver.read_currents() {
+        :all_three(currents) => total += currents.a - currents.b
+        :only_one(_, microamps) => total += microamps
+        :unmeasured => {}
+      }
+
+      driver.set_voltage(amplitude, angle)
+    }
+  }
+
+  total
+}
+
+fn main() -> u8 {
+  sensor = Sensor { zero_code: 2048, highest_code: 4095, microamps_per_code: 10_000 }
+  var driver = Driver(Timing(5000, 100, 250, 50), sensor), registers = Registers {}
+  with Bridge = edit registers { driver.start() }
+
+  var checksum = 0, slowest_ns = 0.0
+  for step in 0..16 {
+    started = Clock.monotonic()
+    for _ in 0..16 {
+      checksum += sweep(edit driver, edit registers, u16(step * 4369))
+    }
+
+    elapsed = Clock.monotonic() - started
+    slowest_ns = max(slowest_ns, elapsed.float_seconds() * 1e9 / (16.0 * 65_536.0))
+  }
+
+  Console.print(
+    "{slowest_ns.to_fixed(1)} ns a period, at the slowest of 16 amplitudes (checksum {checksum})"
+  )
+  if slowest_ns <= budget_ns { 0 } else { 1 }
+}
