@@ -100,6 +100,12 @@ pub type Driver {
     if old @state is :faulted(_) { @state == old @state and Bridge.enable never called }
   }
 
+  // Only a start leads to the switches being enabled, and no call undoes its own shutdown.
+  claim every pub method except [start] { @state != :starting or old @state == :starting }
+  claim every pub method {
+    before Bridge.enable() { old @state == :starting and Bridge.disable never called }
+  }
+
   // A call that sees the latch set ends in a fault, with the switches disabled too.
   claim every pub method {
     if Bridge.is_tripped() returned true { @state == :faulted(:overcurrent) }
@@ -191,7 +197,7 @@ pub fn Driver.set_voltage(edit self, amplitude: Amplitude, angle: Angle) fails P
   }
 
   claim if succeeds { Bridge.load called and @state == :running }
-  claim before Bridge.enable() { old @state == :starting and Bridge.load called }
+  claim before Bridge.enable() { Bridge.load called }
 
   // It succeeds only if the period hadn't ended when the settings were in.
   claim if succeeds {
