@@ -54,13 +54,13 @@ These hold for every timing, voltage and angle, on hardware that does what `Brid
 - The converter is triggered only where no switch moves from a settling time before the sample until it ends. It's triggered in both windows unless the middle pulse, or the time left around it, is shorter than a window.
 - A current is reported only from samples that had a trigger and weren't clipped, with the right wire and sign for their plan, and only if the latch was clear and the period was the expected one. That the driver remembers the right plan for each period is only tested.
 - Once a call has seen the latch set, the driver is in a fault and has disabled the switches. No call but `clear_fault` ends a fault, clears the latch or enables the switches during one. After that, only `start` can lead to enabling them.
-- The driver's calls can't panic or overflow, and each does a fixed amount of work at most. Planning a period and rebuilding its currents allocate nothing.
+- The driver's calls can't panic, overflow or hang. Planning a period and rebuilding its currents allocate nothing.
 
 ## What's only tested
 
 - The voltage between any two wires is within 1.5 ticks of a true sine wave's, before the dead time's effect. Converting millivolts to an amplitude is tested by examples.
 - Windows of a sixteenth open at every angle, and where one stays shut, no other shift would have opened two (by trying every shift, for short periods).
 - The whole driver, on a simulated board that rings and checks every tick: readings while the voltage jumps about, and an overcurrent or the end of the period cutting in before each hardware operation.
-- The time. One period's work takes about 16 ns in an optimized x86-64 build, of the 50,000 ns in a period at 20 kHz (test/budget.stet). It hasn't run on real hardware. On any processor, a missed period is caught at run time.
+- The time. One period's work has no loops, and takes about 20 ns in an optimized x86-64 build, of the 50,000 ns in a period at 20 kHz (test/budget.stet). It hasn't run on real hardware. On any processor, a missed period is caught at run time.
 
 A `Sensor` is checked at run time where it's made, and panics unless its zero is inside its range and its scale isn't 0.

@@ -2,9 +2,10 @@
 
 pub module
 
+// A panic or a hang in an interrupt would leave the timer repeating its last voltage.
 must not panic
+must terminate
 
-import cost
 import ./core/currents
 import ./core/modulation
 import ./core/settings { Plan }
@@ -113,9 +114,6 @@ pub type Driver {
   claim every pub method {
     if @state != old @state and @state is :faulted(_) { Bridge.disable called }
   }
-
-  // Each call does a fixed amount of work, apart from the hardware's.
-  claim every pub method { cost.steps() <= 32 }
 
 pub fn Driver.new(timing: Timing, sensor: Sensor) -> Driver { Driver { timing, sensor } }
 

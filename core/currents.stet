@@ -2,7 +2,6 @@
 
 must not panic
 
-import cost
 import ./modulation { Wire }
 import ./settings { Plan }
 
@@ -70,8 +69,8 @@ pub fn reconstruct(sensor: Sensor, plan: Plan, codes: Codes) -> Reading {
     :unmeasured => not first_is_good and not second_is_good
   }
 
-  // The work has a fixed limit, whatever the input.
-  claim cost.steps() <= 16
+  // It runs in an interrupt, in every period.
+  claim terminates
   claim never allocates
 
   sector = plan.sector

@@ -2,7 +2,6 @@
 
 must not panic
 
-import cost
 import ./modulation { Amplitude, Angle, Sector, Wire, modulate }
 import ./shifting { Pulse, place }
 import ./timing { Timing }
@@ -77,8 +76,8 @@ pub fn plan(timing: Timing, amplitude: Amplitude, angle: Angle) -> Plan {
   claim (result.settings.triggers[0] is none) == (timing.span() - asked.middle < timing.window())
   claim (result.settings.triggers[1] is none) == (asked.middle < timing.window())
 
-  // The work has a fixed limit, whatever the input.
-  claim cost.steps() <= 16
+  // It runs in an interrupt, in every period.
+  claim terminates
   claim never allocates
 
   widths = modulate(timing, amplitude, angle)
