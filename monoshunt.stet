@@ -115,11 +115,20 @@ pub type Driver {
     if @state != old @state and @state is :faulted(_) { Bridge.disable called }
   }
 
-pub fn Driver.new(timing: Timing, sensor: Sensor) -> Driver { Driver { timing, sensor } }
+  // What's claimed of each call is about the timing and the sensor that the driver was made with.
+  claim every method { @timing == old @timing and @sensor == old @sensor }
+
+pub fn Driver.new(timing: Timing, sensor: Sensor) -> Driver {
+  claim result.timing == timing and result.sensor == sensor and result.state == :stopped
+
+  Driver { timing, sensor }
+}
 
 // Returns the amplitude that gives this peak voltage between two wires, or none if the supply can't
 // deliver it.
 pub fn Driver.amplitude_for(self, millivolts: u32, supply_millivolts: u32) -> Amplitude? {
+  claim modulation.stands_for(result, @timing, millivolts, supply_millivolts)
+
   modulation.amplitude_for(@timing, millivolts, supply_millivolts)
 }
 

@@ -142,6 +142,16 @@ test "the switches deliver the millivolts that were asked for" {
   for wire, amps in [-2.5, 5.0, -2.5] { expect (rig.board.motor.amps[wire] - amps).abs() < 0.1 }
 }
 
+test "the driver converts millivolts right up to the supply's reach, and refuses more" {
+  driver = Driver(Timing(5000, 100, 150, 50), test_sensor)
+  expect driver.amplitude_for(0, 100_000) == 0
+  expect driver.amplitude_for(49_000, 100_000) == 32_768
+  expect driver.amplitude_for(95_000, 100_000) == 63_529
+  expect driver.amplitude_for(98_000, 100_000) == 65_535
+  expect driver.amplitude_for(98_001, 100_000) is none
+  expect driver.amplitude_for(0, 0) is none
+}
+
 fn Rig.clear_fault(edit self) {
   with Bridge = edit @board { @driver.clear_fault() }
 }

@@ -91,11 +91,29 @@ fn look_up(entries: Table, position: Int) -> Fraction {
 
 inline fn round_off(value: Int, bits: Int) -> Int { (value + (1 << (bits - 1))) >> bits }
 
+// Whether an amplitude stands for these millivolts: it gives no more than that, and falls short by
+// one of its own steps at most. None is right only if the whole span wouldn't be enough.
+pub spec fn stands_for(
+  amplitude: Amplitude?,
+  timing: Timing,
+  millivolts: Int,
+  supply_millivolts: Int,
+) -> Bool {
+  // Both are in millivolts times ticks.
+  wanted = millivolts * timing.period
+  most = supply_millivolts * (timing.period - timing.dead_time)
+  match amplitude {
+    some(steps) => most > 0 and steps * most <= wanted * 65_536 <= (steps + 1) * most
+    none => most == 0 or wanted > most
+  }
+}
+
 // Returns the amplitude that gives this peak voltage between two wires, or none if the supply can't
 // deliver it.
 pub fn amplitude_for(timing: Timing, millivolts: u32, supply_millivolts: u32) -> Amplitude? {
   claim (result is none)
     == (millivolts * timing.period > supply_millivolts * timing.span() or supply_millivolts == 0)
+  claim stands_for(result, timing, millivolts, supply_millivolts)
 
   wanted = u64(millivolts) * u64(timing.period)
   most = u64(supply_millivolts) * u64(timing.span())

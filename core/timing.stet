@@ -71,7 +71,16 @@ pub fn Timing.new(period: Int, dead_time: Int, settle_time: Int, sample_time: In
 
 // The part of the period that a pulse may take. The rest is the pause after the last pulse, so no
 // period's settings depend on the one before.
-pub fn Timing.span(self) -> Ticks { @period - @dead_time }
+pub fn Timing.span(self) -> Ticks {
+  // The code and its claims both call this, so a slip here would otherwise change them alike.
+  claim result + @dead_time == @period
+
+  @period - @dead_time
+}
 
 // How far apart two wires' edges have to be for a good sample to fit between them.
-pub fn Timing.window(self) -> Ticks { @dead_time + @settle_time + @sample_time }
+pub fn Timing.window(self) -> Ticks {
+  claim result == @dead_time + @settle_time + @sample_time
+
+  @dead_time + @settle_time + @sample_time
+}
