@@ -203,6 +203,7 @@ pub fn Driver.set_voltage(edit self, amplitude: Amplitude, angle: Angle) fails P
     sent == settings.plan(old @timing, amplitude, angle).settings
   }
 
+  claim before Bridge.load(sent) { sent.delivers(old @timing, amplitude, angle) }
   claim if succeeds { Bridge.load called and @state == :running }
   claim before Bridge.enable() { Bridge.load called }
 

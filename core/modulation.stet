@@ -4,6 +4,8 @@
 // between two of them is a blend of both, and the rest of the period is split evenly between the
 // two patterns that give no voltage, all low and all high.
 
+part tables
+
 must not panic
 
 import math { pi }
@@ -31,6 +33,11 @@ pub table Sector | longest: Wire | middle: Wire | shortest: Wire | starts_with_o
 // How long each wire is to be high. The sector says which wire has which length.
 pub data Widths { sector: Sector, longest: Ticks, middle: Ticks, shortest: Ticks }
 
+pub spec fn Widths.of(self, wire: Wire) -> Int {
+  if wire == @sector.longest { return @longest }
+  if wire == @sector.middle { @middle } else { @shortest }
+}
+
 // Whether the lengths are in order, and the time with all wires high is the time with all low, to
 // within a tick.
 pub fn Widths.is_balanced(self, timing: Timing) -> Bool {
@@ -38,55 +45,92 @@ pub fn Widths.is_balanced(self, timing: Timing) -> Bool {
   @shortest <= @middle <= @longest <= span and span - 1 <= @longest + @shortest <= span
 }
 
+// The motor only feels the differences between its wires.
+pub spec fn Widths.delivers(self, timing: Timing, amplitude: Amplitude, angle: Angle) -> Bool {
+  is_voltage(@of(:a) - @of(:b), timing, amplitude, angle, :a, :b)
+    and is_voltage(@of(:b) - @of(:c), timing, amplitude, angle, :b, :c)
+    and is_voltage(@of(:c) - @of(:a), timing, amplitude, angle, :c, :a)
+}
+
+// Whether keeping one wire high for this many ticks more than another puts the requested voltage
+// between them, to within a tick and a quarter.
+pub spec fn is_voltage(
+  ticks: Int,
+  timing: Timing,
+  amplitude: Amplitude,
+  angle: Angle,
+  from: Wire,
+  to: Wire,
+) -> Bool {
+  peak = (timing.period - timing.dead_time) * amplitude
+  is_close(ticks, peak * (wave(angle, from) - wave(angle, to)))
+}
+
+// The ideal has the fractional bits of both an amplitude and a wave.
+spec fn is_close(ticks: Int, ideal: Int) -> Bool {
+  tick = 65_536 * whole
+  -5 * tick <= 4 * (ticks * tick - ideal) <= 5 * tick
+}
+
+// A wire's ideal voltage, scaled so that the difference between two wires peaks at `whole`. This is
+// what an angle means, so it mustn't use the sectors or the tables. The driver never runs it.
+fn wave(angle: Angle, wire: Wire) -> Int {
+  turns = F64(angle) / 65_536.0 - F64(Int(wire)) / 3.0
+  scaled = (2.0 * pi * turns).cos() / F64(3).sqrt() * F64(whole)
+  scaled.round().to_int_clamped(-whole, whole)
+}
+
 pub fn modulate(timing: Timing, amplitude: Amplitude, angle: Angle) -> Widths {
   claim result.is_balanced(timing)
+  claim result.delivers(timing, amplitude, angle)
 
-  sixths = Int(angle) * 6
-  sector = Sector.all[sixths >> 16]
-  position = sixths & 0xffff
-
+  blend = tables.blend(angle)
+  sector = blend.sector
   span = timing.span()
-  active = round_off(span * Int(amplitude) * look_up(active_table, position), 16 + fraction_bits)
-  ahead = round_off(active * look_up(ahead_table, position), fraction_bits)
-  two_high = if sector.starts_with_one_high { ahead } else { active - ahead }
+  peak = span * Int(amplitude)
+  active = round_off(peak * blend.active, 16 + fraction_bits)
+  ahead = round_off(active * blend.ahead, fraction_bits)
+  behind = active - ahead
+  two_high = if sector.starts_with_one_high { ahead } else { behind }
 
   shortest = (span - active) >> 1
-  Widths { sector, longest: shortest + active, middle: shortest + two_high, shortest }
-}
-
-// A table has 256 steps across a sector, and interpolating between two entries adds 8 bits.
-const entry_bits = 22
-const fraction_bits = entry_bits + 8
-
-type Entry = u32 where it <= 1 << entry_bits
-type Table = [Entry; 257]
-type Fraction = Int where 0 <= it <= 1 << fraction_bits
-
-// The share of the span that the two neighboring patterns take together, at full amplitude.
-const active_table = tabulate(x => (pi / 6.0 - x).cos()) else panic("a share is from 0 to 1")
-
-// The part of that which goes to the pattern ahead. Since it's a share, and not a second sine, no
-// rounding can put the three pulses out of order.
-const ahead_table =
-  tabulate(x => x.sin() / (pi / 6.0 - x).cos()) else panic("a share is from 0 to 1")
-
-// This runs when the package is built, so the driver itself uses no floating point.
-fn tabulate(f: fn(F64) -> F64) -> Table? {
-  var entries: Table = [0; 257]
-  for i in 0..257 {
-    scaled = f(F64(i) / 256.0 * pi / 3.0) * F64(1 << entry_bits)
-    entries[i] = u32(try scaled.round().to_int(0, 1 << entry_bits))
+  widths = Widths { sector, longest: shortest + active, middle: shortest + two_high, shortest }
+  proof {
+    (behind_gap, ahead_gap) = gaps(sector, angle)
+    rounding_stays_close(peak, blend.active, active, blend.ahead, ahead, ahead_gap)
+    rounding_stays_close(peak, blend.active, active, whole - blend.ahead, behind, behind_gap)
+    rounding_stays_close(peak, blend.active, active, whole, active, behind_gap + ahead_gap)
+    three_pairs_are_all(widths, timing, amplitude, angle)
   }
 
-  entries
+  widths
 }
 
-fn look_up(entries: Table, position: Int) -> Fraction {
-  require 0 <= position < 1 << 16
+proof fn three_pairs_are_all(widths: Widths, timing: Timing, amplitude: Amplitude, angle: Angle) {
+  (sector, longest, middle, shortest) =
+    (widths.sector, widths.longest, widths.middle, widths.shortest)
 
-  step = position >> 8
-  weight = position & 0xff
-  Int(entries[step]) * (256 - weight) + Int(entries[step + 1]) * weight
+  require is_voltage(longest - middle, timing, amplitude, angle, sector.longest, sector.middle)
+  require is_voltage(middle - shortest, timing, amplitude, angle, sector.middle, sector.shortest)
+  require is_voltage(longest - shortest, timing, amplitude, angle, sector.longest, sector.shortest)
+
+  claim widths.delivers(timing, amplitude, angle) by { cases sector }
+}
+
+// `active` is a share of the peak, and `ticks` is a part of that. Rounding each costs half a tick,
+// and the tables' error costs a quarter.
+proof fn rounding_stays_close(peak: Int, share: Int, active: Int, part: Int, ticks: Int, gap: Int) {
+  require 0 <= peak <= 1 << 32, 0 <= part <= whole
+  require (active * 65_536 * whole - peak * share).abs() <= 65_536 * whole / 2
+  require (ticks * whole - active * part).abs() <= whole / 2
+  require (share * part - gap * whole).abs() <= tolerance * whole
+
+  claim is_close(ticks, peak * gap)
+
+  first_error = active * 65_536 * whole - peak * share
+  table_error = share * part - gap * whole
+  prove (first_error * part).abs() <= 65_536 * whole / 2 * whole
+  prove (table_error * peak).abs() <= (tolerance * whole) << 32
 }
 
 inline fn round_off(value: Int, bits: Int) -> Int { (value + (1 << (bits - 1))) >> bits }

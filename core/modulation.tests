@@ -14,14 +14,14 @@ fn voltage_error(timing: Timing, amplitude: Amplitude, angle: Angle) -> F64 {
   max(max((x - y).abs(), (y - z).abs()), (z - x).abs())
 }
 
-test "every angle gives the requested voltage to within a tick and a half" {
+test "every angle gives the requested voltage to within a tick and a quarter" {
   timing = Timing(each(9, 5000, 65_535), 1, 0, 1)
   amplitude = each(u16(1), 20_000, 65_535)
-  for angle in 0..65_536 { expect voltage_error(timing, amplitude, u16(angle)) < 1.5 }
+  for angle in 0..65_536 { expect voltage_error(timing, amplitude, u16(angle)) < 1.25 }
 }
 
 test "so does any timing and amplitude" (timing: Timing, amplitude: Amplitude, angle: Angle) {
-  expect voltage_error(timing, amplitude, angle) < 1.5
+  expect voltage_error(timing, amplitude, angle) < 1.25
 }
 
 test "zero voltage is three equal pulses" (angle: Angle) {

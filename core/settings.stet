@@ -2,7 +2,7 @@
 
 must not panic
 
-import ./modulation { Amplitude, Angle, Sector, Wire, modulate }
+import ./modulation { Amplitude, Angle, Sector, Wire, is_voltage, modulate }
 import ./shifting { Pulse, place }
 import ./timing { Timing }
 
@@ -44,6 +44,17 @@ pub spec fn Settings.is_safe(self, timing: Timing) -> Bool {
   @period == timing.period and every wire: Wire { @leg(wire).is_safe(timing) }
 }
 
+// Whether the pulses put the requested voltage between each two wires. A wire's low switch is off
+// for its pulse and one pause, and the pauses cancel.
+pub spec fn Settings.delivers(self, timing: Timing, amplitude: Amplitude, angle: Angle) -> Bool {
+  a = @leg(:a).low_on - @leg(:a).low_off
+  b = @leg(:b).low_on - @leg(:b).low_off
+  c = @leg(:c).low_on - @leg(:c).low_off
+  is_voltage(a - b, timing, amplitude, angle, :a, :b)
+    and is_voltage(b - c, timing, amplitude, angle, :b, :c)
+    and is_voltage(c - a, timing, amplitude, angle, :c, :a)
+}
+
 // The sector says which wire each sample is of.
 pub data Plan { settings: Settings, sector: Sector }
 
@@ -64,6 +75,7 @@ pub fn plan(timing: Timing, amplitude: Amplitude, angle: Angle) -> Plan {
   spec asked = modulate(timing, amplitude, angle)
 
   claim result.settings.is_safe(timing)
+  claim result.settings.delivers(timing, amplitude, angle)
 
   // However the pulses were shifted, each wire has the length that the modulation asked for.
   claim result.settings.leg(asked.sector.longest).has_width(timing, asked.longest)
