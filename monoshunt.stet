@@ -53,6 +53,11 @@ pub port Bridge {
   clear_trip()
 }
 
+// Whether the timer was in this period each time that it was asked.
+spec fn is_timer_in(period: u32) -> Bool {
+  every Bridge.period_number() returned now { now == period }
+}
+
 // Call this from the overcurrent interrupt. It takes no Driver, so it may cut into any of a
 // driver's calls, and none but `clear_fault` can undo it.
 pub fn on_overcurrent() uses Bridge {
@@ -63,6 +68,8 @@ pub fn on_overcurrent() uses Bridge {
 
 // A driver that's starting enables the switches once it has been given a voltage.
 pub type State = stopped | starting | running | faulted(Problem)
+
+spec fn State.is_started(self) -> Bool { self is :starting | :running }
 
 pub type Problem = not_started | overcurrent | missed_deadline
 
@@ -115,6 +122,9 @@ pub type Driver {
     if @state != old @state and @state is :faulted(_) { Bridge.disable called }
   }
 
+  // Only the interrupt sets the latch.
+  claim every method { Bridge.trip never called }
+
   // What's claimed of each call is about the timing and the sensor that the driver was made with.
   claim every method { @timing == old @timing and @sensor == old @sensor }
 
@@ -134,6 +144,13 @@ pub fn Driver.amplitude_for(self, millivolts: u32, supply_millivolts: u32) -> Am
 
 // Lets the next `set_voltage` enable the switches. It fails while there's a fault.
 pub fn Driver.start(edit self) fails Problem uses Bridge {
+  claim fails == (old @state is :faulted(_) or Bridge.is_tripped() returned true)
+  claim if succeeds {
+    @state == (if old @state == :running { :running } else { :starting })
+      and @period_number == old @period_number
+      and Bridge.disable never called
+  }
+
   if @state is :faulted(problem) { fail problem }
   @check_latch()
   if @state == :stopped { @state = :starting }
@@ -142,6 +159,7 @@ pub fn Driver.start(edit self) fails Problem uses Bridge {
 // Turns all six switches off at once, and lets the motor coast. A fault stays.
 pub fn Driver.stop(edit self) uses Bridge {
   claim Bridge.disable called
+  claim old @state is :faulted(_) or @state == :stopped
 
   @shut_down(if @state is :faulted(_) { @state } else { :stopped })
 }
@@ -153,6 +171,10 @@ pub fn Driver.clear_fault(edit self) fails Problem uses Bridge {
   claim Bridge.enable never called
   claim @state == if succeeds { :stopped } else { :faulted(:overcurrent) }
 
+  // It fails only if the latch stays set.
+  claim before Bridge.is_tripped() { Bridge.clear_trip called }
+  claim fails == (Bridge.is_tripped() returned true)
+
   @shut_down(:stopped)
   Bridge.clear_trip()
   @check_latch()
@@ -161,6 +183,13 @@ pub fn Driver.clear_fault(edit self) fails Problem uses Bridge {
 // Returns what was measured in the period that has just ended. A running driver has to get exactly
 // one such call in each period, or it faults.
 pub fn Driver.read_currents(edit self) -> Reading fails Problem uses Bridge {
+  // Nothing stops a healthy driver.
+  claim fails
+    == (not (old @state).is_started()
+      or Bridge.is_tripped() returned true
+      or (old @state == :running and not is_timer_in((old @period_number) +% 1)))
+  claim if succeeds { @state == old @state and Bridge.disable never called }
+
   // A trip cuts the windows short, so the latch has to be seen clear after the samples are in.
   claim if succeeds {
     after Bridge.codes() returned _ { Bridge.is_tripped() returned false }
@@ -199,6 +228,20 @@ pub fn Driver.read_currents(edit self) -> Reading fails Problem uses Bridge {
 // Sets the voltage from the next period on. It faults unless it's done within the same period as
 // the `read_currents` before it.
 pub fn Driver.set_voltage(edit self, amplitude: Amplitude, angle: Angle) fails Problem uses Bridge {
+  // Nothing stops a healthy driver, and one that's starting does enable the switches.
+  claim fails
+    == (not (old @state).is_started()
+      or Bridge.is_tripped() returned true
+      or not is_timer_in(@period_number))
+  claim if old @state == :starting {
+    any Bridge.period_number() returned now { now == @period_number }
+  } else {
+    @period_number == old @period_number
+  }
+
+  claim if succeeds { Bridge.disable never called }
+  claim if succeeds and old @state == :starting { Bridge.enable called }
+
   claim before Bridge.load(sent) {
     sent == settings.plan(old @timing, amplitude, angle).settings
   }

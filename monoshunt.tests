@@ -346,6 +346,21 @@ test "the period number may wrap around" {
   for _ in 0..6 { expect rig.cycle(0, 0) == :all_three(steady) }
 }
 
+test "a healthy driver runs through any period number" (number: u32) {
+  var rig = Rig()
+  rig.board.periods = number -% 4
+  rig.start()
+  for _ in 0..2 { _ = rig.cycle(0, 0) }
+  for _ in 0..4 { expect rig.cycle(0, 0) == :all_three(steady) }
+}
+
+test "starting a driver that's running doesn't disturb it" {
+  var rig = running_rig()
+  rig.start()
+  expect rig.driver.state == :running
+  expect rig.cycle(0, 0) == :all_three(steady)
+}
+
 type Step =
   | cycle(Amplitude, Angle)
   | run_a_while(Angle)
