@@ -195,14 +195,15 @@ pub fn Driver.read_currents(edit self) -> Reading fails Problem uses Bridge {
     after Bridge.codes() returned _ { Bridge.is_tripped() returned false }
   }
 
-  // Likewise, it has to be seen that the samples weren't from some later period.
+  // Likewise, the period has to be the expected one both before and after they're fetched.
+  // Otherwise they could be from an earlier period, or a later one.
   claim if succeeds and old @state == :running {
     @period_number == (old @period_number) +% 1
-      and last Bridge.period_number() returned now
-      and now == @period_number
+      and is_timer_in(@period_number)
+      and after Bridge.codes() returned _ { Bridge.period_number called }
   }
 
-  claim before Bridge.codes() { Bridge.period_number never called }
+  claim before Bridge.codes() { Bridge.period_number called }
 
   // Only good samples of the plan that ran in that period are reported.
   claim if succeeds {
@@ -215,11 +216,13 @@ pub fn Driver.read_currents(edit self) -> Reading fails Problem uses Bridge {
   }
 
   @check_started()
+  called_in = Bridge.period_number()
   codes = Bridge.codes()
   @check_latch()
   if @state == :starting { return :unmeasured }
 
   @period_number = @period_number +% 1
+  if called_in != @period_number { @fault(:missed_deadline) }
   @check_deadline()
   finished = replace(edit @active, @loaded) else return :unmeasured
   currents.reconstruct(@sensor, finished, codes)

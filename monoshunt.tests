@@ -283,7 +283,7 @@ fn Rig.preempted_cycle(edit self, event: Event, edit operations_left: Int) -> Re
 }
 
 test "the interrupt wins wherever it cuts into the driver, even as that enables the switches" {
-  var rig = Rig(), operations_left = each(0..24)
+  var rig = Rig(), operations_left = each(0..27)
   while operations_left >= 0 {
     _ = rig.finish_period()
     _ = rig.preempted_cycle(:overcurrent, edit operations_left)
@@ -297,7 +297,7 @@ test "the interrupt wins wherever it cuts into the driver, even as that enables 
 }
 
 test "wherever the driver runs out of time, it faults before it can report a wrong current" {
-  var rig = running_rig(), operations_left = each(0..14)
+  var rig = running_rig(), operations_left = each(0..16)
   for _ in 0..4 {
     _ = rig.finish_period()
     if rig.preempted_cycle(:period_ends, edit operations_left) is some(reading) {
@@ -310,7 +310,7 @@ test "wherever the driver runs out of time, it faults before it can report a wro
 }
 
 test "a late start either faults or measures truly" {
-  var rig = Rig(), operations_left = each(0..8)
+  var rig = Rig(), operations_left = each(0..9)
   for _ in 0..5 {
     if rig.preempted_cycle(:period_ends, edit operations_left) is some(reading) {
       expect reading == :unmeasured or is_true(reading)
@@ -336,6 +336,13 @@ test "a skipped period is a fault, which latches like an overcurrent" {
 test "reading twice in one period is a fault" {
   var rig = running_rig()
   with Bridge = edit rig.board { expect rig.driver.read_currents() fails :missed_deadline }
+}
+
+test "a second reading that runs into the next period doesn't credit old samples to its wires" {
+  var rig = running_rig()
+  for angle in [u16(0), 21_845, 43_690] { _ = rig.cycle(30_000, angle) }
+  var bridge = Preempted { board: rig.board, event: :period_ends, operations_left: each(1..4) }
+  with Bridge = edit bridge { expect rig.driver.read_currents() fails :missed_deadline }
 }
 
 test "the period number may wrap around" {
