@@ -98,6 +98,9 @@ pub type Driver {
   // that the driver didn't expect.
   period_number: u32 = 0,
 }
+  // No plan outlives a shutdown, so nothing from before one is reported after it.
+  claim @state == :running or (@loaded is none and @active is none)
+
   claim every method {
     before Bridge.load(sent) { sent.is_safe(old @timing) }
   }
@@ -147,8 +150,11 @@ pub fn Driver.start(edit self) fails Problem uses Bridge {
   claim fails == (old @state is :faulted(_) or Bridge.is_tripped() returned true)
   claim if succeeds {
     @state == (if old @state == :running { :running } else { :starting })
-      and @period_number == old @period_number
       and Bridge.disable never called
+  }
+
+  claim if succeeds {
+    @loaded == old @loaded and @active == old @active and @period_number == old @period_number
   }
 
   if @state is :faulted(problem) { fail problem }
@@ -215,6 +221,9 @@ pub fn Driver.read_currents(edit self) -> Reading fails Problem uses Bridge {
     }
   }
 
+  // As in the timer, the plan that was waiting is now running, and repeats unless it's replaced.
+  claim if succeeds { @active == old @loaded and @loaded == old @loaded }
+
   @check_started()
   called_in = Bridge.period_number()
   codes = Bridge.codes()
@@ -262,6 +271,11 @@ pub fn Driver.set_voltage(edit self, amplitude: Amplitude, angle: Angle) fails P
 
   claim after Bridge.load(_) returned _ {
     Bridge.is_tripped() returned true or Bridge.period_number called
+  }
+
+  // As in the timer, the new plan waits, and the one that's running stays.
+  claim if succeeds {
+    @loaded == settings.plan(@timing, amplitude, angle) and @active == old @active
   }
 
   @check_started()
