@@ -1,7 +1,8 @@
 // The rules as the switches see them, one tick at a time. Nothing imports this file.
 
+import ./core/currents { Codes, Currents, Reading, Sensor, reconstruct }
 import ./core/modulation { Sector, Wire }
-import ./core/settings { Settings }
+import ./core/settings { Plan, Settings }
 import ./core/timing { Timing }
 
 // Whichever safe settings run in two periods in a row, a whole dead time lies between any tick
@@ -35,4 +36,64 @@ pub proof fn switches_keep_their_distance(
 // Each sector has a pulse for each wire, so what's claimed of its three pulses leaves none out.
 pub proof fn every_wire_has_a_pulse(sector: Sector, wire: Wire) {
   claim wire == sector.longest or wire == sector.middle or wire == sector.shortest
+}
+
+// Whether every wire has a switch on, and none moves, from a settling time before a trigger until
+// its sample is done.
+spec fn is_quiet(timing: Timing, settings: Settings, trigger: Int) -> Bool {
+  timing.settle_time <= trigger <= timing.period - timing.sample_time and every wire: Wire {
+    leg = settings.leg(wire)
+    every tick in trigger - timing.settle_time..trigger + timing.sample_time {
+      if leg.is_high_on(trigger) { leg.is_high_on(tick) } else { leg.is_low_on(tick) }
+    }
+  }
+}
+
+// The sensor carries the currents of the wires that are high.
+spec fn sensor_current(settings: Settings, tick: Int, currents: Currents) -> Int {
+  (if settings.leg(:a).is_high_on(tick) { currents.a } else { 0 })
+    + (if settings.leg(:b).is_high_on(tick) { currents.b } else { 0 })
+    + (if settings.leg(:c).is_high_on(tick) { currents.c } else { 0 })
+}
+
+// Whether a motor with these currents could have given these codes. That says nothing of a code
+// that had no trigger, wasn't taken in quiet, or is clipped, so the converter may put anything
+// there.
+pub spec fn could_give(
+  currents: Currents,
+  timing: Timing,
+  sensor: Sensor,
+  settings: Settings,
+  codes: Codes,
+) -> Bool {
+  currents.a + currents.b + currents.c == 0 and every sample in 0..2 {
+    if settings.triggers[sample] is some(at)
+        and is_quiet(timing, settings, at)
+        and codes[sample] is some(code)
+        and 0 < code < sensor.highest_code {
+      (code - sensor.zero_code) * sensor.microamps_per_code
+        == sensor_current(settings, at, currents)
+    }
+  }
+}
+
+pub spec fn is_true_of(reading: Reading, currents: Currents) -> Bool {
+  match reading {
+    :all_three(found) => found == currents
+    :only_one(wire, microamps) => microamps == currents.of(wire)
+    :unmeasured => true
+  }
+}
+
+// Whatever currents gave a plan's codes, those are the ones that are reported.
+pub proof fn readings_are_true(
+  currents: Currents,
+  timing: Timing,
+  sensor: Sensor,
+  plan: Plan,
+  codes: Codes,
+) {
+  require plan.is_sound(timing), could_give(currents, timing, sensor, plan.settings, codes)
+
+  claim is_true_of(reconstruct(sensor, plan, codes), currents)
 }

@@ -70,6 +70,13 @@ pub spec fn Plan.is_steady(self, timing: Timing, trigger: Int, is_middle_high: B
     }
 }
 
+// Whether the switches are safe, and every sample that's triggered is a good one.
+pub spec fn Plan.is_sound(self, timing: Timing) -> Bool {
+  @settings.is_safe(timing)
+    and (if @settings.triggers[0] is some(at) { @is_steady(timing, at, false) } else { true })
+    and (if @settings.triggers[1] is some(at) { @is_steady(timing, at, true) } else { true })
+}
+
 // Works out one period's settings. It touches no hardware.
 pub fn plan(timing: Timing, amplitude: Amplitude, angle: Angle) -> Plan {
   spec asked = modulate(timing, amplitude, angle)
@@ -83,8 +90,7 @@ pub fn plan(timing: Timing, amplitude: Amplitude, angle: Angle) -> Plan {
   claim result.settings.leg(asked.sector.shortest).has_width(timing, asked.shortest)
 
   // The converter is triggered only where its sample is good, and wherever the pulses have room.
-  claim if result.settings.triggers[0] is some(at) { result.is_steady(timing, at, false) }
-  claim if result.settings.triggers[1] is some(at) { result.is_steady(timing, at, true) }
+  claim result.is_sound(timing)
   claim (result.settings.triggers[0] is none) == (timing.span() - asked.middle < timing.window())
   claim (result.settings.triggers[1] is none) == (asked.middle < timing.window())
 
