@@ -86,17 +86,19 @@ pub Problem is Shown {
 // Once it's started, call `read_currents` and then `set_voltage` each time that a period starts.
 pub type Driver {
   pub readonly state: State = :stopped,
-  timing: Timing,
-  sensor: Sensor,
+
+  // The rest are only visible in this folder, where model.stet's proofs read them.
+  internal readonly timing: Timing,
+  internal readonly sensor: Sensor,
 
   // These mirror the timer, which has one plan waiting while it runs another. Samples arrive two
   // periods after their plan was made, and only that plan says which wires they're of.
-  loaded: Plan? = none,
-  active: Plan? = none,
+  internal readonly loaded: Plan? = none,
+  internal readonly active: Plan? = none,
 
   // The period in which the mirror is right. If a call comes in any other, the timer has run a plan
   // that the driver didn't expect.
-  period_number: u32 = 0,
+  internal readonly period_number: u32 = 0,
 }
   // No plan outlives a shutdown, so nothing from before one is reported after it.
   claim @state == :running or (@loaded is none and @active is none)

@@ -1,4 +1,4 @@
-// The rules as the switches see them, one tick at a time. Nothing imports this file.
+// The rules as the switches and the sensor see them, one tick at a time. Only proofs use this file.
 
 import ./core/currents { Codes, Currents, Reading, Sensor, reconstruct }
 import ./core/modulation { Sector, Wire }

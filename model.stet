@@ -1,0 +1,168 @@
+// The driver on a model of its hardware, for the rules that span several calls. Any call may come
+// at any time, and before each hardware operation the interrupt may cut in and periods may end.
+// Nothing imports this file.
+
+import ./core/settings { Plan }
+import ./monoshunt {
+  Amplitude, Angle, Bridge, Codes, Currents, Driver, Reading, Sensor, Settings, Timing,
+}
+import ./proved { could_give, is_true_of }
+
+// All that's outside the driver's control. The proofs hold whatever it answers.
+pub port World {
+  periods_ended() -> u32
+  is_current_too_high() -> Bool
+  codes() -> Codes
+}
+
+// What `Bridge` describes, a period at a time.
+type Hardware {
+  loaded: Settings? = none,
+
+  // The settings that the switches have followed through all of this period so far, and through all
+  // of the last one. They're none if the switches were held off for any of it.
+  followed: Settings? = none,
+  finished: Settings? = none,
+  is_enabled: Bool = false,
+  will_enable: Bool = false,
+  is_latched: Bool = false,
+  period_number: u32,
+
+  // How many periods have ended since the driver last asked for the number.
+  unseen_periods: u32 = 0,
+
+  // The codes that the driver last fetched, and the settings that they were really taken under.
+  codes: Codes = [none, none],
+  sampled: Settings? = none,
+}
+
+fn Hardware.let_time_pass(edit self) {
+  if World.is_current_too_high() { @latch() }
+
+  // The model stops short of 2^32 periods unseen, since the number would then look unchanged.
+  periods = min(World.periods_ended(), u32.max_value() - @unseen_periods)
+  @unseen_periods += periods
+  @period_number = @period_number +% periods
+
+  // After two periods, the rest are all alike.
+  if periods >= 1 { @start_period() }
+  if periods >= 2 { @start_period() }
+}
+
+fn Hardware.start_period(edit self) {
+  @is_enabled = @is_enabled or @will_enable
+  @will_enable = false
+  @finished = @followed
+  @followed = if @is_enabled and not @is_latched { @loaded } else { none }
+}
+
+fn Hardware.latch(edit self) {
+  @is_latched = true
+  @followed = none
+}
+
+Hardware is Bridge {
+  fn load(edit self, settings: Settings) {
+    @let_time_pass()
+    @loaded = settings
+  }
+
+  fn codes(edit self) -> Codes {
+    @let_time_pass()
+    @codes = World.codes()
+    @sampled = @finished
+    @codes
+  }
+
+  fn period_number(edit self) -> u32 {
+    @let_time_pass()
+    @unseen_periods = 0
+    @period_number
+  }
+
+  fn enable(edit self) {
+    @let_time_pass()
+    @will_enable = true
+  }
+
+  fn disable(edit self) {
+    @let_time_pass()
+    @is_enabled = false
+    @will_enable = false
+    @followed = none
+  }
+
+  fn trip(edit self) {
+    @let_time_pass()
+    @latch()
+  }
+
+  fn is_tripped(edit self) -> Bool {
+    @let_time_pass()
+    @is_latched
+  }
+
+  fn clear_trip(edit self) {
+    @let_time_pass()
+    if not World.is_current_too_high() { @is_latched = false }
+  }
+}
+
+// Whether the driver's plan, if it has one, is for these settings.
+spec fn is_plan_of(plan: Plan?, settings: Settings?, timing: Timing) -> Bool {
+  if plan is some(known) { known.is_sound(timing) and settings == known.settings } else { true }
+}
+
+// Whether a running driver's plans are the timer's. They're a step behind from the start of a
+// period until `read_currents`. Once the latch is set, or a period is missed, the next call faults.
+spec fn is_mirror(driver: Driver, hardware: Hardware) -> Bool {
+  hardware.period_number == driver.period_number +% hardware.unseen_periods
+    and is_plan_of(driver.loaded, hardware.loaded, driver.timing)
+    and (hardware.is_latched or match hardware.unseen_periods {
+      0 => is_plan_of(driver.active, hardware.followed, driver.timing)
+      1 => is_plan_of(driver.active, hardware.finished, driver.timing)
+        and hardware.followed == hardware.loaded
+      else => true
+    })
+}
+
+// These claims hold after any calls of its methods, in any order.
+pub type Inverter { driver: Driver, hardware: Hardware }
+  claim (@driver.state == :running) == (@hardware.is_enabled or @hardware.will_enable)
+  claim if @driver.state == :running { is_mirror(@driver, @hardware) }
+
+pub fn Inverter.new(timing: Timing, sensor: Sensor, period_number: u32) -> Inverter {
+  Inverter { driver: Driver(timing, sensor), hardware: Hardware { period_number } }
+}
+
+pub fn Inverter.wait(edit self) { @hardware.let_time_pass() }
+
+pub fn Inverter.start(edit self) {
+  with Bridge = edit @hardware { @driver.start() }
+}
+
+pub fn Inverter.stop(edit self) {
+  with Bridge = edit @hardware { @driver.stop() }
+}
+
+pub fn Inverter.clear_fault(edit self) {
+  with Bridge = edit @hardware { @driver.clear_fault() }
+}
+
+pub fn Inverter.set_voltage(edit self, amplitude: Amplitude, angle: Angle) {
+  with Bridge = edit @hardware { @driver.set_voltage(amplitude, angle) }
+}
+
+pub fn Inverter.read_currents(edit self) -> Reading {
+  // A current is only reported from a period in which the switches followed the timer throughout.
+  // It's then the wire's true one, going by the settings that really ran.
+  claim if succeeds and result != :unmeasured {
+    @hardware.sampled is some(settings) and every currents: Currents {
+      if could_give(currents, @driver.timing, @driver.sensor, settings, @hardware.codes) {
+        is_true_of(result, currents)
+      }
+    }
+  }
+
+  with Bridge = edit @hardware { @driver.read_currents() }
+}

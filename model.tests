@@ -1,0 +1,24 @@
+// Nothing happens here but what a test asks for.
+type Calm { periods: u32 = 0 }
+
+Calm is World {
+  fn periods_ended(edit self) -> u32 { replace(edit @periods, 0) }
+  fn is_current_too_high(self) -> Bool { false }
+  fn codes(self) -> Codes { [2148, 2348] }
+}
+
+// The proofs would also hold of a model that never gave a reading.
+test "the model measures once its switches have run for a whole period" {
+  sensor = Sensor { zero_code: 2048, highest_code: 4095, microamps_per_code: 10_000 }
+  var inverter = Inverter(Timing(5000, 100, 250, 50), sensor, 0), readings = List<Reading>()
+  with World = Calm {} { inverter.start() }
+  for _ in 0..3 {
+    with World = Calm { periods: 1 } {
+      readings.push(inverter.read_currents())
+      inverter.set_voltage(0, 0)
+    }
+  }
+
+  currents = Currents { a: 1_000_000, b: 2_000_000, c: -3_000_000 }
+  expect readings == [:unmeasured, :unmeasured, :all_three(currents)]
+}
