@@ -128,14 +128,33 @@ spec fn is_mirror(driver: Driver, hardware: Hardware) -> Bool {
 
 // These claims hold after any calls of its methods, in any order.
 pub type Inverter { driver: Driver, hardware: Hardware }
+  // The switches are enabled just when the driver says that it's running.
   claim (@driver.state == :running) == (@hardware.is_enabled or @hardware.will_enable)
   claim if @driver.state == :running { is_mirror(@driver, @hardware) }
+
+  // Once the latch is set, the switches stay off until a `clear_fault`, and then a `start`.
+  claim every method except [clear_fault] {
+    if old @hardware.is_latched { @hardware.is_latched }
+  }
+  claim every method except [start] {
+    if (old self).is_held_off() { @is_held_off() }
+  }
+
+spec fn Inverter.is_held_off(self) -> Bool {
+  @hardware.is_latched or @driver.state is :stopped | :faulted(_)
+}
 
 pub fn Inverter.new(timing: Timing, sensor: Sensor, period_number: u32) -> Inverter {
   Inverter { driver: Driver(timing, sensor), hardware: Hardware { period_number } }
 }
 
 pub fn Inverter.wait(edit self) { @hardware.let_time_pass() }
+
+pub fn Inverter.on_overcurrent(edit self) {
+  claim @hardware.is_latched
+
+  with Bridge = edit @hardware { monoshunt.on_overcurrent() }
+}
 
 pub fn Inverter.start(edit self) {
   with Bridge = edit @hardware { @driver.start() }

@@ -53,6 +53,11 @@ pub port Bridge {
   clear_trip()
 }
 
+// The claims on Driver only cover its methods, so no other function may go around them.
+claim never uses Bridge.load except [Driver.set_voltage]
+claim never uses Bridge.enable except [Driver.set_voltage]
+claim never uses Bridge.clear_trip except [Driver.clear_fault]
+
 // Whether the timer was in this period each time that it was asked.
 spec fn is_timer_in(period: u32) -> Bool {
   every Bridge.period_number() returned now { now == period }
@@ -62,6 +67,7 @@ spec fn is_timer_in(period: u32) -> Bool {
 // driver's calls, and none but `clear_fault` can undo it.
 pub fn on_overcurrent() uses Bridge {
   claim Bridge.trip called
+  claim never uses Bridge except [Bridge.trip]
 
   Bridge.trip()
 }
