@@ -63,6 +63,17 @@ spec fn is_timer_in(period: u32) -> Bool {
   every Bridge.period_number() returned now { now == period }
 }
 
+spec fn hardware_operations() -> Int {
+  Bridge.load.calls.size
+    + Bridge.codes.calls.size
+    + Bridge.period_number.calls.size
+    + Bridge.enable.calls.size
+    + Bridge.disable.calls.size
+    + Bridge.trip.calls.size
+    + Bridge.is_tripped.calls.size
+    + Bridge.clear_trip.calls.size
+}
+
 // Call this from the overcurrent interrupt. It takes no Driver, so it may cut into any of a
 // driver's calls, and none but `clear_fault` can undo it.
 pub fn on_overcurrent() uses Bridge {
@@ -135,6 +146,9 @@ pub type Driver {
 
   // Only the interrupt sets the latch.
   claim every method { Bridge.trip never called }
+
+  // No call polls the hardware, so the time that it spends there is bounded.
+  claim every method { hardware_operations() <= 6 }
 
   // What's claimed of each call is about the timing and the sensor that the driver was made with.
   claim every method { @timing == old @timing and @sensor == old @sensor }
