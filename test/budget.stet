@@ -28,24 +28,51 @@ Registers is Bridge {
   fn clear_trip(self) {}
 }
 
+// Does one period's work, and returns a number that depends on the reading.
+fn run_period(edit driver: Driver, edit registers: Registers, amplitude: u16, angle: u16) -> Int {
+  registers.periods = registers.periods +% 1
+  with Bridge = edit registers {
+    reading = driver.read_currents()
+    driver.set_voltage(amplitude, angle)
+    match reading {
+      :all_three(currents) => currents.a - currents.b
+      :only_one(_, microamps) => microamps
+      :unmeasured => 0
+    }
+  }
+}
+
 // Runs every angle, in a scattered order, and returns a sum of the readings.
 fn sweep(edit driver: Driver, edit registers: Registers, amplitude: u16) -> Int {
   var total = 0, angle: u16 = 0
   for _ in 0..65_536 {
-    registers.periods = registers.periods +% 1
     angle = angle *% 25_173 +% 13_849
-    with Bridge = edit registers {
-      match driver.read_currents() {
-        :all_three(currents) => total += currents.a - currents.b
-        :only_one(_, microamps) => total += microamps
-        :unmeasured => {}
-      }
-
-      driver.set_voltage(amplitude, angle)
-    }
+    total += run_period(edit driver, edit registers, amplitude, angle)
   }
 
   total
+}
+
+// A mean would hide one slow angle, so this times a single voltage. It's held for four periods,
+// which is long enough for its samples to come back, and for a clock that counts microseconds.
+// Another process can make any one try slow, but slow code makes them all slow.
+fn is_in_budget(
+  edit driver: Driver,
+  edit registers: Registers,
+  edit checksum: Int,
+  amplitude: u16,
+  angle: u16,
+) -> Bool {
+  for _ in 0..100 {
+    started = Clock.monotonic()
+    for _ in 0..4 {
+      checksum += run_period(edit driver, edit registers, amplitude, angle)
+    }
+
+    if (Clock.monotonic() - started).float_seconds() * 1e9 <= 4.0 * budget_ns { return true }
+  }
+
+  false
 }
 
 fn main() -> u8 {
@@ -55,10 +82,16 @@ fn main() -> u8 {
 
   var checksum = 0, slowest_ns = 0.0
   for step in 0..16 {
-    started = Clock.monotonic()
-    for _ in 0..16 {
-      checksum += sweep(edit driver, edit registers, u16(step * 4369))
+    amplitude = u16(step * 4369)
+    for angle in 0..65_536 {
+      if not is_in_budget(edit driver, edit registers, edit checksum, amplitude, u16(angle)) {
+        Console.print("amplitude {amplitude} at angle {angle} takes over {budget_ns} ns a period")
+        return 1
+      }
     }
+
+    started = Clock.monotonic()
+    for _ in 0..16 { checksum += sweep(edit driver, edit registers, amplitude) }
 
     elapsed = Clock.monotonic() - started
     slowest_ns = max(slowest_ns, elapsed.float_seconds() * 1e9 / (16.0 * 65_536.0))
