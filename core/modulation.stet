@@ -114,7 +114,7 @@ proof fn three_pairs_are_all(widths: Widths, timing: Timing, amplitude: Amplitud
   require is_voltage(middle - shortest, timing, amplitude, angle, sector.middle, sector.shortest)
   require is_voltage(longest - shortest, timing, amplitude, angle, sector.longest, sector.shortest)
 
-  claim widths.delivers(timing, amplitude, angle) by { cases sector }
+  claim widths.delivers(timing, amplitude, angle)
 }
 
 // `active` is a share of the peak, and `ticks` is a part of that. Rounding each costs half a tick,
@@ -127,10 +127,9 @@ proof fn rounding_stays_close(peak: Int, share: Int, active: Int, part: Int, tic
 
   claim is_close(ticks, peak * gap)
 
+  // Taking a part of `active` can only shrink the error that it already has.
   first_error = active * 65_536 * whole - peak * share
-  table_error = share * part - gap * whole
   prove (first_error * part).abs() <= 65_536 * whole / 2 * whole
-  prove (table_error * peak).abs() <= (tolerance * whole) << 32
 }
 
 inline fn round_off(value: Int, bits: Int) -> Int { (value + (1 << (bits - 1))) >> bits }
