@@ -217,6 +217,7 @@ pub fn Driver.read_currents(edit self) -> Reading fails Problem uses Bridge {
       or Bridge.is_tripped() returned true
       or (old @state == :running and not is_timer_in((old @period_number) +% 1)))
   claim if succeeds { @state == old @state and Bridge.disable never called }
+  claim if fails and (old @state).is_started() { @state is :faulted(_) }
 
   // A trip cuts the windows short, so the latch has to be seen clear after the samples are in.
   claim if succeeds {
@@ -275,6 +276,7 @@ pub fn Driver.set_voltage(edit self, amplitude: Amplitude, angle: Angle) fails P
 
   claim if succeeds { Bridge.disable never called }
   claim if succeeds and old @state == :starting { Bridge.enable called }
+  claim if fails and (old @state).is_started() { @state is :faulted(_) }
 
   claim before Bridge.load(sent) {
     sent == settings.plan(old @timing, amplitude, angle).settings
