@@ -13,15 +13,16 @@
 4. A sample from too short a window is never reported as measured, and no sample is credited to the wrong wire.
 5. After an overcurrent everything is off, and stays off until the fault is cleared and the driver is started again.
 6. The calculation fits within every switching period.
+7. A started driver keeps running until it's stopped, or there's an overcurrent or a missed period.
 
 ## Other rules
 - A timing is refused if its dead time or sample time is 0, its period is over 65,535 ticks, or four windows and a dead time don't fit in its period. Without those four, the currents couldn't be measured at zero voltage.
 - Pulses stay centered unless moving them opens both windows.
-- Every pulse ends a dead time before its period does. So full amplitude is the supply's voltage less that share of it, and `amplitude_for` returns none for anything higher.
+- Every pulse ends a dead time before its period does. So full amplitude is the supply's voltage less that share of it, and `amplitude_for` returns none for anything higher. It rounds down.
 - A pulse's length is counted before the pause is cut out of it. Each switch turns on a dead time late, and a pulse no longer than that leaves its high switch off. The voltage that this costs isn't compensated for.
 - Currents are as they were at the samples, switching ripple included, and not the period's mean. The two samples are a window apart, and the third current is worked out from them.
 - A code at either end of the converter's range counts as clipped, and isn't reported.
 - After a start, the switches move from the period after the first `set_voltage`, and the first two readings are `:unmeasured`.
-- A period with no `set_voltage` repeats the last voltage. A second `read_currents` in one period is a fault.
-- The driver notices a missed period at its next call. If the calls stop altogether, a watchdog has to stop the timer.
+- A period with no `set_voltage` repeats the last voltage. Once the driver is running, a second `read_currents` in one period is a fault, even if it runs on into the next.
+- The driver notices a missed period at its next call. It can't notice a gap of exactly 2^32 periods, since the period's number wraps around. If the calls stop altogether, a watchdog has to stop the timer.
 - `clear_fault` always leaves the switches off, and fails while the current is still too high. `stop` doesn't clear a fault.

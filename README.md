@@ -49,18 +49,27 @@ fn main() {
 
 These hold for every timing, voltage and angle, on hardware that does what `Bridge` describes.
 
-- In all settings that the driver loads, a wire's two switches are never on together and have the dead time between them, even from one period into the next.
-- Each wire's pulse has exactly as many ticks after shifting as the modulation gave it.
-- The converter is triggered only where no switch moves from a settling time before the sample until it ends. It's triggered in both windows unless the middle pulse, or the time left around it, is shorter than a window.
-- A current is reported only from samples that had a trigger and weren't clipped, with the right wire and sign for their plan, and only if the latch was clear and the period was the expected one. That the driver remembers the right plan for each period is only tested.
-- Once a call has seen the latch set, the driver is in a fault and has disabled the switches. No call but `clear_fault` ends a fault, clears the latch or enables the switches during one. After that, only `start` can lead to enabling them.
-- The driver's calls can't panic, overflow or hang. Planning a period and rebuilding its currents allocate nothing.
+- **The pause.** In all settings that the driver loads, a wire's two switches are never on together and have the dead time between them, even from one period into the next.
+- **The voltage.** Between any two wires, the loaded pulses give the requested amplitude and angle to within 1.25 ticks of a true sine wave. That's before the dead time's effect, which isn't compensated for. The sine is the standard library's, rounded to 30 bits: each build compares the tables with it at all 65,536 angles, and the proof goes on from there.
+- **Millivolts.** `amplitude_for` rounds down by one step in 65,536 at most, and returns none only if the supply is 0 or can't deliver the voltage.
+- **Shifting.** Each wire's pulse has exactly as many ticks after shifting as the modulation gave it.
+- **Windows.** The converter is triggered only where no switch moves from a settling time before the sample until it ends. It's triggered in both windows unless the middle pulse, or the time left around it, is shorter than a window.
+- **Readings.** A current is reported only from samples that had a trigger and weren't clipped, in a period when the switches followed the timer throughout. It's the true current of that wire, going by the settings that really ran, if the currents hold still between the two samples. Once the first voltage has run for a period, every good sample is reported.
+- **Faults.** Once the latch is set, the switches stay off until `clear_fault` and then `start`. A call that sees the latch set, or a running driver's call that finds the timer in the wrong period, disables them and leaves the driver in a fault, which only `clear_fault` ends.
+- **A healthy driver keeps running.** Once it's started, `read_currents` and `set_voltage` fail, or disable the switches, only for those two reasons.
+- **The work.** The driver's calls can't panic, overflow or hang, and each makes six hardware operations at most. They allocate nothing of their own, which the compiler checks on the `Bridge` in test/firmware.
+
+The rules for readings and faults span several calls, so they're proved on a model of the hardware (model.stet). There the calls come in any order, and before each hardware operation the latch may be set and any number of periods may end. The model has one driver, and assumes that the driver is called at least once in 2^32 periods, which is 59 hours at 20 kHz. Nothing proves that a real board, or simulator.stet, behaves as the model does.
 
 ## What's only tested
 
-- The voltage between any two wires is within 1.5 ticks of a true sine wave's, before the dead time's effect. Converting millivolts to an amplitude is tested by examples.
+- The time. No proof counts steps. In its place, test/longest_path.stet finds no loop and no call in the driver's x86-64 machine code, and counts the longest path, which covers every input: about 350 instructions for a period's three calls, apart from the hardware's own time. It's skipped on other processors, or without objdump.
+- test/budget.stet times every angle by itself, at 16 amplitudes. A period takes about 20 ns in an optimized build, of the 50,000 ns at 20 kHz. Nothing has run on real hardware.
 - Windows of a sixteenth open at every angle, and where one stays shut, no other shift would have opened two (by trying every shift, for short periods).
-- The whole driver, on a simulated board that rings and checks every tick: readings while the voltage jumps about, and an overcurrent or the end of the period cutting in before each hardware operation.
-- The time. One period's work has no loops, and takes about 20 ns in an optimized x86-64 build, of the 50,000 ns in a period at 20 kHz (test/budget.stet). It hasn't run on real hardware. On any processor, a missed period is caught at run time.
+- Which `Problem` a call fails with.
+- The whole driver, on a simulated board that rings and checks every tick: readings while the voltage jumps about and while the motor turns, and an overcurrent or the end of the period cutting in before each hardware operation.
 
-A `Sensor` is checked at run time where it's made, and panics unless its zero is inside its range and its scale isn't 0.
+## What's checked at run time
+
+- A missed period is a fault, on any processor. The driver notices it at its next call.
+- A `Sensor` panics where it's made, unless its zero is inside its range and its scale isn't 0.
