@@ -21,8 +21,8 @@ table Call       | limit: Int {
 // The target is none unless it's written out. One that the linker has yet to fill in doesn't count.
 type Instruction { address: Int, name: Text, target: Int? }
 
-// Each holds the address of the instruction at fault.
-type Unbounded = loops(Int) | leaves(Int) | repeats(Int)
+// The number is the address of the instruction at fault.
+type Unbounded = loops(Int) | leaves(Int) | repeats(Int) | missing
 
 // Reads a line of objdump's, such as " 107:  je 11b <start+0x1b>".
 fn parse_instruction(line: Str) -> Instruction? {
@@ -64,6 +64,8 @@ fn longest_from(code: [Instruction], at: Int, edit visits: List<Visit>) -> Int f
   }
 
   var rest = 0
+
+  // allow(may-not-terminate): each call marks one more instruction, and goes no further from a mark.
   for next in successors(code, at) { rest = max(rest, longest_from(code, next, edit visits)) }
   visits[at] = :longest(rest + 1)
   rest + 1
@@ -72,7 +74,7 @@ fn longest_from(code: [Instruction], at: Int, edit visits: List<Visit>) -> Int f
 // Returns the most instructions that one call of the listed function can run.
 fn longest_path(listing: Str) -> Int fails Unbounded {
   code = listing.lines().filter_map(line => parse_instruction(line))
-  if code.is_empty() { panic("the listing has the function's code") }
+  if code.is_empty() { fail :missing }
   var visits = List.filled(code.size, Visit.unseen)
   longest_from(code, 0, edit visits)
 }
@@ -94,7 +96,7 @@ fn main() -> u8 {
   for call in Call.all {
     listing = disassemble(call)
     count = longest_path(listing) catch problem {
-      Console.print("{call.name} has no bound, since it {problem}:\n{listing}")
+      Console.print("{call.name} has no bound ({problem}):\n{listing}")
       return 1
     }
 

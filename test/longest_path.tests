@@ -19,5 +19,6 @@ test "code that loops, or goes on somewhere else, has no bound" {
   expect longest_path("0: jmp *%rax\n2: ret") fails :leaves(0)
   expect longest_path("0: je 40 <g>\n2: ret") fails :leaves(0)
   expect longest_path("0: jmp 5 <f+0x5> 1: R_X86_64_PLT32 g-0x4\n5: ret") fails :leaves(0)
+  expect longest_path("") fails :missing
   expect longest_path("0: nop") fails :leaves(0)
 }
