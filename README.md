@@ -59,7 +59,7 @@ These hold for every timing, voltage and angle, on hardware that does what `Brid
 - **A healthy driver keeps running.** Once it's started, `read_currents` and `set_voltage` fail, or disable the switches, only for those two reasons.
 - **The work.** The driver's calls can't panic, overflow or hang, and each makes six hardware operations at most. They allocate nothing of their own, which the compiler checks on the `Bridge` in test/firmware.
 
-The rules for readings and faults span several calls, so they're proved on a model of the hardware (model.stet). There the calls come in any order, and before each hardware operation the latch may be set and any number of periods may end. The model has one driver, and assumes that the driver is called at least once in 2^32 periods, which is 59 hours at 20 kHz. Nothing proves that a real board, or simulator.stet, behaves as the model does.
+The rules for readings and faults span several calls, so they're proved on a model of the hardware (model.stet). There the calls come in any order, and before each hardware operation the latch may be set and any number of periods may end. The model has one driver, and assumes that a running driver gets a `read_currents` or a `set_voltage` at least once in 2^32 periods, which is 59 hours at 20 kHz. Nothing proves that a real board, or simulator.stet, behaves as the model does.
 
 ## What's only tested
 
