@@ -101,7 +101,10 @@ pub Problem is Shown {
 }
 
 // Once it's started, call `read_currents` and then `set_voltage` each time that a period starts.
-pub type Driver {
+//
+// It mirrors the board, so nothing else may load, enable or disable that. It's unique because a
+// copy wouldn't know what the original had done.
+pub unique type Driver {
   pub readonly state: State = :stopped,
 
   // The rest are only visible in this folder, where model.stet's proofs read them.
