@@ -48,3 +48,11 @@ test "the board won't stand for overlapping switches, or a short pause" {
     board.run_until_interrupt()
   }) fails _
 }
+
+test "an overcurrent that comes during run_tick waits to be handled" {
+  var board = steady_board([0.0; 3])
+  start(edit board, early, [none, none])
+  board.motor.amps = [40.0, -20.0, -20.0]
+  for _ in 0..95 { board.run_tick() }
+  expect board.run_until_interrupt() == :overcurrent
+}
