@@ -56,3 +56,21 @@ test "an overcurrent that comes during run_tick waits to be handled" {
   for _ in 0..95 { board.run_tick() }
   expect board.run_until_interrupt() == :overcurrent
 }
+
+test "the interrupt comes just when the sensor has carried too much, in either direction" (
+  bursts: List<(i8, u8)>,
+) {
+  var board = steady_board([0.0; 3])
+  start(edit board, early, [none, none])
+  for (amps, ticks) in bursts {
+    board.motor.amps = [F64(amps), F64(amps) / -2.0, F64(amps) / -2.0]
+    var was_too_high = false
+    for _ in 0..Int(ticks) {
+      board.run_tick()
+      was_too_high = was_too_high or board.sensor_amps.abs() > 12.0
+    }
+
+    board.motor.amps = [0.0; 3]
+    expect (board.run_until_interrupt() == :overcurrent) == was_too_high
+  }
+}
