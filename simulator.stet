@@ -41,6 +41,7 @@ pub type Board {
   will_enable: Bool = false,
   is_latched: Bool = false,
   is_period_pending: Bool = false,
+  is_overcurrent_pending: Bool = false,
   sensor_amps: F64 = 0.0,
   quiet_ticks: Int = 0,
 
@@ -58,15 +59,17 @@ pub fn Board.switches(self) -> [Side; 3] { [@pairs[0].side, @pairs[1].side, @pai
 pub fn Board.run_until_interrupt(edit self) -> Interrupt {
   loop {
     @run_tick()
-    if @is_current_too_high() and not @is_latched { return :overcurrent }
+    if replace(edit @is_overcurrent_pending, false) { return :overcurrent }
     if replace(edit @is_period_pending, false) { return :period_started }
   }
 }
 
+// An interrupt that comes in this tick waits for the next `run_until_interrupt`.
 pub fn Board.run_tick(edit self) {
   @quiet_ticks += 1
   for wire in 0..3 { @move_switches(wire, @wanted_side(wire)) }
   @conduct()
+  if @is_current_too_high() and not @is_latched { @is_overcurrent_pending = true }
   @convert()
   @tick += 1
   if @tick == @period() { @start_period() }
@@ -165,7 +168,11 @@ pub Board is Bridge {
     @will_enable = false
   }
 
-  fn trip(edit self) { @is_latched = true }
+  fn trip(edit self) {
+    @is_latched = true
+    @is_overcurrent_pending = false
+  }
+
   fn is_tripped(self) -> Bool { @is_latched }
   fn clear_trip(edit self) {
     if not @is_current_too_high() { @is_latched = false }

@@ -74,3 +74,10 @@ test "the interrupt comes just when the sensor has carried too much, in either d
     expect (board.run_until_interrupt() == :overcurrent) == was_too_high
   }
 }
+
+test "setting the latch answers an overcurrent that's waiting" {
+  var board = steady_board([40.0, -20.0, -20.0])
+  board.run_tick()
+  with Bridge = edit board { Bridge.trip() }
+  expect board.run_until_interrupt() == :period_started
+}
