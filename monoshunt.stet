@@ -56,6 +56,7 @@ pub port Bridge {
 // The claims on Driver only cover its methods, so no other function may go around them.
 claim never uses Bridge.load except [Driver.set_voltage]
 claim never uses Bridge.enable except [Driver.set_voltage]
+claim never uses Bridge.disable except [Driver.shut_down]
 claim never uses Bridge.clear_trip except [Driver.clear_fault]
 
 // Whether the timer was in this period each time that it was asked.
@@ -145,6 +146,20 @@ pub unique type Driver {
   }
   claim every pub method {
     if @state != old @state and @state is :faulted(_) { Bridge.disable called }
+  }
+
+  // model.stet only has the calls that there are today. These keep a new one from putting the
+  // mirror out of step, by disabling the switches or by changing it under a driver that carries on.
+  claim every pub method {
+    if Bridge.disable called { not @state.is_started() }
+  }
+  claim every pub method except [read_currents, set_voltage] {
+    if @state == :running {
+      old @state == :running
+        and @loaded == old @loaded
+        and @active == old @active
+        and @period_number == old @period_number
+    }
   }
 
   // Only the interrupt sets the latch.
