@@ -148,6 +148,17 @@ pub unique type Driver {
     if @state != old @state and @state is :faulted(_) { Bridge.disable called }
   }
 
+  // A fault names its cause, and a call fails with the fault that it leaves.
+  claim every pub method {
+    if @state != old @state and @state is :faulted(problem) {
+      problem == :missed_deadline or Bridge.is_tripped() returned true
+    }
+  }
+  claim every pub method except [amplitude_for, stop] {  // Those two can't fail.
+    (fails Problem.overcurrent) == (fails and @state == :faulted(:overcurrent))
+      and (fails Problem.missed_deadline) == (fails and @state == :faulted(:missed_deadline))
+  }
+
   // model.stet only has the calls that there are today. These keep a new one from putting the
   // mirror out of step, by disabling the switches or by changing it under a driver that carries on.
   claim every pub method {
@@ -188,6 +199,7 @@ pub fn Driver.amplitude_for(self, millivolts: u32, supply_millivolts: u32) -> Am
 // Lets the next `set_voltage` enable the switches. It fails while there's a fault.
 pub fn Driver.start(edit self) fails Problem uses Bridge {
   claim fails == (old @state is :faulted(_) or Bridge.is_tripped() returned true)
+  claim if succeeds { Bridge.is_tripped() returned false }
   claim if succeeds {
     @state == (if old @state == :running { :running } else { :starting })
       and Bridge.disable never called
@@ -220,6 +232,7 @@ pub fn Driver.clear_fault(edit self) fails Problem uses Bridge {
   // It fails only if the latch stays set.
   claim before Bridge.is_tripped() { Bridge.clear_trip called }
   claim fails == (Bridge.is_tripped() returned true)
+  claim if succeeds { Bridge.is_tripped() returned false }
 
   @shut_down(:stopped)
   Bridge.clear_trip()
@@ -304,7 +317,12 @@ pub fn Driver.set_voltage(edit self, amplitude: Amplitude, angle: Angle) fails P
   claim if succeeds { Bridge.load called and @state == :running }
   claim before Bridge.enable() { Bridge.load called }
 
-  // It succeeds only if the period hadn't ended when the settings were in.
+  // It succeeds only if the latch was clear, and the period hadn't ended, when the settings were
+  // in.
+  claim if succeeds {
+    after Bridge.load(_) returned _ { Bridge.is_tripped() returned false }
+  }
+
   claim if succeeds {
     last Bridge.period_number() returned now
       and now == @period_number
