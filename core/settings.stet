@@ -94,6 +94,11 @@ pub fn plan(timing: Timing, amplitude: Amplitude, angle: Angle) -> Plan {
   claim (result.settings.triggers[0] is none) == (timing.span() - asked.middle < timing.window())
   claim (result.settings.triggers[1] is none) == (asked.middle < timing.window())
 
+  // The third current is only right if the others hardly change between the two samples.
+  claim if result.settings.triggers is [some(first), some(second)] {
+    second - first == timing.window()
+  }
+
   // It runs in an interrupt, in every period.
   claim terminates
   claim never allocates
