@@ -58,3 +58,14 @@ test "a window of a sixteenth of the span is open at every angle, even at full v
     expect plan(timing, amplitude, u16(angle)).settings.triggers is [some(_), some(_)]
   }
 }
+
+// The middle pulse is at its shortest or longest at full voltage, where two sectors meet.
+test "a window of a sixteenth is open in a span of any length" {
+  set_time_limit(120s)
+  for span in 32..65_535 {
+    timing = Timing(period: span + 1, dead_time: 1, settle_time: span / 16 - 2, sample_time: 1)
+    for angle in [u16(0), 32_768] {
+      expect plan(timing, 65_535, angle).settings.triggers is [some(_), some(_)]
+    }
+  }
+}
