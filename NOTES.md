@@ -9,11 +9,11 @@
 ## Rules that must always hold
 1. The two switches on one wire are never on together, and always have the required pause between them, even from one period into the next.
 2. Shifting a pulse keeps its length in timer ticks exactly.
-3. The motor gets the voltage and the angle that were asked for.
+3. The pulses give the voltage and the angle that were asked for, before the pauses are cut out of them.
 4. A sample from too short a window is never reported as measured, and no sample is credited to the wrong wire.
 5. After an overcurrent everything is off, and stays off until the fault is cleared and the driver is started again.
 6. The calculation fits within every switching period.
-7. A started driver keeps running until it's stopped, or there's an overcurrent or a missed period.
+7. A started driver keeps running until it's stopped, or there's an overcurrent, or a call comes in the wrong period.
 
 ## Other rules
 - A timing is refused if its dead time or sample time is 0, its period is over 65,535 ticks, or four windows and a dead time don't fit in its period. Without those four, the currents couldn't be measured at zero voltage.
@@ -23,6 +23,8 @@
 - Currents are as they were at the samples, switching ripple included, and not the period's mean. The two samples are a window apart, and the third current is worked out from them.
 - A code at either end of the converter's range counts as clipped, and isn't reported.
 - After a start, the switches move from the period after the first `set_voltage`, and the first two readings are `:unmeasured`.
-- A period with no `set_voltage` repeats the last voltage. Once the driver is running, a second `read_currents` in one period is a fault, even if it runs on into the next.
-- The driver notices a missed period at its next call. It can't notice a gap of exactly 2^32 periods, since the period's number wraps around. If the calls stop altogether, a watchdog has to stop the timer.
+- A period with no `set_voltage` repeats the last voltage. Once the driver is running, a second `read_currents` in one period is a fault, even if it runs on into the next. So is one that follows the first `set_voltage` in the same period.
+- The driver notices a missed period at its next `read_currents` or `set_voltage`, and in no other call.
 - `clear_fault` always leaves the switches off, and fails while the current is still too high. `stop` doesn't clear a fault.
+- A fault keeps its first cause. An overcurrent that comes after a missed period was reported still sets the latch, but calls go on failing with `:missed_deadline`, and one `clear_fault` clears both.
+- On the simulated board, an interrupt waits until `run_until_interrupt` returns it. Setting the latch also answers an overcurrent.

@@ -41,7 +41,8 @@ fn main() {
 ```
 
 - **Hardware** is the port `Bridge`, whose eight operations are described in monoshunt.stet. simulator.stet provides it, with a pump.
-- **Each period,** call `read_currents` and then `set_voltage`. The voltage takes effect in the next period, and its currents are read in the one after.
+- **One driver** runs each board. It can't be copied. To change its timing or its sensor, `stop` it and then make another.
+- **Each period,** call `read_currents` and then `set_voltage`. Set the first voltage there too, and not straight after `start`. The voltage takes effect in the next period, and its currents are read in the one after.
 - **A reading** has all three currents whenever both windows are open and neither sample is clipped. A window is the dead, settling and sample times together. Up to a sixteenth of the period less its dead time, it opens at every voltage. A longer one can shut near full voltage, and that period then gives one wire's current.
 - **Faults** are an overcurrent and a missed period. Either turns all six switches off, and calls fail until you call `clear_fault` and then `start`. `on_overcurrent` needs no driver, so its interrupt may cut into any other call.
 
@@ -53,23 +54,23 @@ These hold for every timing, voltage and angle, on hardware that does what `Brid
 - **The voltage.** Between any two wires, the loaded pulses give the requested amplitude and angle to within 1.25 ticks of a true sine wave. That's before the dead time's effect, which isn't compensated for. The sine is the standard library's, rounded to 30 bits: each build compares the tables with it at all 65,536 angles, and the proof goes on from there.
 - **Millivolts.** `amplitude_for` rounds down by one step in 65,536 at most, and returns none only if the supply is 0 or can't deliver the voltage.
 - **Shifting.** Each wire's pulse has exactly as many ticks after shifting as the modulation gave it.
-- **Windows.** The converter is triggered only where no switch moves from a settling time before the sample until it ends. It's triggered in both windows unless the middle pulse, or the time left around it, is shorter than a window.
+- **Windows.** The converter is triggered only where no switch moves from a settling time before the sample until it ends. It's triggered twice, one window apart, unless the middle pulse, or the time left around it, is shorter than a window.
 - **Readings.** A current is reported only from samples that had a trigger and weren't clipped, in a period when the switches followed the timer throughout. It's the true current of that wire, going by the settings that really ran, if the currents hold still between the two samples. Once the first voltage has run for a period, every good sample is reported.
-- **Faults.** Once the latch is set, the switches stay off until `clear_fault` and then `start`. A call that sees the latch set, or a running driver's call that finds the timer in the wrong period, disables them and leaves the driver in a fault, which only `clear_fault` ends.
-- **A healthy driver keeps running.** Once it's started, `read_currents` and `set_voltage` fail, or disable the switches, only for those two reasons.
+- **Faults.** Once the latch is set, the switches stay off until `clear_fault` and then `start`. `start`, `clear_fault`, `read_currents` and `set_voltage` succeed only if they've seen the latch clear. If one sees it set, or one of the last two finds the timer in the wrong period, it disables the switches and leaves the driver in a fault, which only `clear_fault` ends. Calls then fail with the `Problem` that was found.
+- **A healthy driver keeps running.** Once it's started, `read_currents` and `set_voltage` fail, or disable the switches, only for those two reasons. The wrong period may be too early as well as too late, as NOTES.md describes.
 - **The work.** The driver's calls can't panic, overflow or hang, and each makes six hardware operations at most. They allocate nothing of their own, which the compiler checks on the `Bridge` in test/firmware.
 
-The rules for readings and faults span several calls, so they're proved on a model of the hardware (model.stet). There the calls come in any order, and before each hardware operation the latch may be set and any number of periods may end. The model has one driver, and assumes that a running driver gets a `read_currents` or a `set_voltage` at least once in 2^32 periods, which is 59 hours at 20 kHz. Nothing proves that a real board, or simulator.stet, behaves as the model does.
+The rules for readings and faults span several calls, so they're proved on a model of the hardware (model.stet). There the calls come in any order, and before each hardware operation the latch may be set and any number of periods may end. The model has one driver, and assumes that a running driver gets a `read_currents` or a `set_voltage` at least once in 2^32 periods, which is 59 hours at 20 kHz. Nothing proves that a real board, or simulator.stet, behaves as the model does. Noticing an overcurrent is the board's job, so the proofs start from its interrupt.
 
 ## What's only tested
 
 - The time. No proof counts steps. In its place, test/longest_path.stet finds no loop and no call in the driver's x86-64 machine code, and counts the longest path, which covers every input: about 350 instructions for a period's three calls, apart from the hardware's own time. It's skipped on other processors, or without objdump.
 - test/budget.stet times every angle by itself, at 16 amplitudes. A period takes about 20 ns in an optimized build, of the 50,000 ns at 20 kHz. Nothing has run on real hardware.
 - Windows of a sixteenth open at every angle, and where one stays shut, no other shift would have opened two (by trying every shift, for short periods).
-- Which `Problem` a call fails with.
+- The simulated board raises its interrupt whenever its sensor has carried too much, in either direction.
 - The whole driver, on a simulated board that rings and checks every tick: readings while the voltage jumps about and while the motor turns, and an overcurrent or the end of the period cutting in before each hardware operation.
 
 ## What's checked at run time
 
-- A missed period is a fault, on any processor. The driver notices it at its next call.
+- A missed period is a fault, on any processor. The driver notices it at its next `read_currents` or `set_voltage`.
 - A `Sensor` panics where it's made, unless its zero is inside its range and its scale isn't 0.

@@ -36,7 +36,8 @@ pub port Bridge {
   // The converter's results from the last period that has ended.
   codes() -> Codes
 
-  // It goes up by one as each period starts, and wraps around.
+  // It goes up by one as each period starts, even if that period's interrupt is never handled. It
+  // wraps around at 2^32, and no sooner.
   period_number() -> u32
 
   // Enables the switches when the next period starts.
@@ -292,7 +293,8 @@ pub fn Driver.read_currents(edit self) -> Reading fails Problem uses Bridge {
 }
 
 // Sets the voltage from the next period on. It faults unless it's done within the same period as
-// the `read_currents` before it.
+// the `read_currents` before it. The first one after a start only has to end in the period that it
+// began in, and the next `read_currents` is then due in the period after that.
 pub fn Driver.set_voltage(edit self, amplitude: Amplitude, angle: Angle) fails Problem uses Bridge {
   // Nothing stops a healthy driver, and one that's starting does enable the switches.
   claim fails
