@@ -1,6 +1,11 @@
 # Notes
 
 ## Open questions
+- **Should the driver trip on a wire's current too?** Only the board's interrupt trips it, and the sensor never carries the current of the wire with the middle pulse. While the angle stays in one sector, that wire can reach twice the limit: a simulated board that trips at 12 A runs on with -11.5, 23 and -11.5 A. The reading shows it, so a caller can call `on_overcurrent`. The alternative is a limit that `read_currents` checks.
+- **Should the dead time be compensated for?** SPEC.md asks only that shifting leave the voltage alone, so it isn't. That matters at low voltage. With README.md's timing and a jammed motor, 30 V gives 2.2 A in place of 4.3, and 10 V gives almost none. The alternative is to lengthen or shorten each pulse by the sign of its wire's current.
+- **Does the board have a watchdog?** If the calls stop, the timer repeats its last voltage until something stops it. If they come back after exactly 2^32 periods (59 hours at 20 kHz), the gap goes unnoticed, and one reading can have its wires swapped. A watchdog rules out both, and a 64-bit period number just the second.
+- **Must a driver be replaced while the motor runs?** A new one takes the switches to be off. If the old one wasn't stopped, the new one says `:stopped` while the timer repeats the old voltage. The alternative is for `Driver.new` to disable them, so that it would need the `Bridge`.
+- **May the first voltage be set outside the period's interrupt?** Here that can fault with `:missed_deadline` though no switch has moved, if the period ends during the call or its interrupt is still waiting. The alternative is to stay `:starting`, and try again in the next period.
 - **Which hardware?** SPEC.md names none. The driver is written for a 16-bit timer with its own edges for each of the six switches, a sensor in the DC link, and a latch that holds the switches off.
 - **How long is a period, and on which processor?** SPEC.md doesn't say, so the timing is the caller's. The examples switch at 20 kHz. Stet has no microcontroller target yet, so the time that the calculation takes has to be measured again on the real processor.
 - **What gives way when both windows can't be opened?** Near full voltage a pulse can be too short, or too long, for any shift to help. The voltage wins: it's delivered unchanged, and that period reports one wire's current and not three.
