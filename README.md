@@ -41,7 +41,8 @@ fn main() {
 ```
 
 - **Hardware** is the port `Bridge`, whose eight operations are described in monoshunt.stet. simulator.stet provides it, with a pump.
-- **One driver** runs each board. It can't be copied. To change its timing or its sensor, `stop` it and then make another.
+- **The board must have a watchdog** that turns the switches off if the calls stop. Without one, the timer would go on repeating its last voltage. The simulated board has none.
+- **One driver** runs each board. It can't be copied, and it must be stopped before it's replaced. To change its timing or its sensor, `stop` it and then make another.
 - **Each period,** call `read_currents` and then `set_voltage`. Set the first voltage there too, and not straight after `start`. The voltage takes effect in the next period, and its currents are read in the one after.
 - **A reading** has all three currents whenever both windows are open and neither sample is clipped. A window is the dead, settling and sample times together. Up to a sixteenth of the period less its dead time, it opens at every voltage. A longer one can shut near full voltage, and that period then gives one wire's current.
 - **Faults** are an overcurrent and a missed period. Either turns all six switches off, and calls fail until you call `clear_fault` and then `start`. `on_overcurrent` needs no driver, so its interrupt may cut into any other call.
@@ -60,7 +61,7 @@ These hold for every timing, voltage and angle, on hardware that does what `Brid
 - **A healthy driver keeps running.** Once it's started, `read_currents` and `set_voltage` fail, or disable the switches, only for those two reasons. The wrong period may be too early as well as too late, as NOTES.md describes.
 - **The work.** The driver's calls can't panic, overflow or hang, and each makes six hardware operations at most. They allocate nothing of their own, which the compiler checks on the `Bridge` in test/firmware.
 
-The rules for readings and faults span several calls, so they're proved on a model of the hardware (model.stet). There the calls come in any order, and before each hardware operation the latch may be set and any number of periods may end. The model has one driver, and assumes that a running driver gets a `read_currents` or a `set_voltage` at least once in 2^32 periods, which is 59 hours at 20 kHz. Nothing proves that a real board, or simulator.stet, behaves as the model does. Noticing an overcurrent is the board's job, so the proofs start from its interrupt.
+The rules for readings and faults span several calls, so they're proved on a model of the hardware (model.stet). There the calls come in any order, and before each hardware operation the latch may be set and any number of periods may end. The model has one driver, and assumes that a running driver gets a `read_currents` or a `set_voltage` at least once in 2^32 periods, which is 59 hours at 20 kHz. The watchdog has to cover a longer gap. Nothing proves that a real board, or simulator.stet, behaves as the model does. Noticing an overcurrent is the board's job, so the proofs start from its interrupt.
 
 ## What's only tested
 
