@@ -412,3 +412,39 @@ fn Rig.check_cycle(edit self, amplitude: Amplitude, angle: Angle) {
   reading = @cycle(amplitude, angle) catch _ { return }
   expect reading == :unmeasured or is_true(reading)
 }
+
+// README.md's driver and board, which trips at 12 A.
+fn pump_rig(motor: Motor) -> Rig {
+  timing = Timing(period: 1000, dead_time: 20, settle_time: 30, sample_time: 10)
+  hardware = Hardware { timing, sensor: test_sensor, ticks_per_second: 20e6 }
+  Rig { driver: Driver(timing, test_sensor), board: Board(hardware, motor) }
+}
+
+// Handles interrupts as firmware would, up to and including the next period's.
+fn Rig.serve(edit self) -> Reading {
+  while @board.run_until_interrupt() == :overcurrent { @trip() }
+  with Bridge = edit @board {
+    reading = @driver.read_currents()
+    @driver.set_voltage(0, 0)
+    reading
+  }
+}
+
+fn largest_current(reading: Reading) -> Int {
+  match reading {
+    :all_three(found) => max(found.a.abs(), max(found.b.abs(), found.c.abs()))
+    :only_one(_, microamps) => microamps.abs()
+    :unmeasured => 0
+  }
+}
+
+test "starting into a pump that's still turning trips before any reading is over 12 A" {
+  var rig = pump_rig(Motor { speed: 628.0 })
+  rig.start()
+  for _ in 0..400 {
+    reading = rig.serve() catch _ { break }
+    expect largest_current(reading) <= 12_000_000
+  }
+
+  expect rig.driver.state == :faulted(:overcurrent)
+}
