@@ -24,6 +24,7 @@ pub type Sensor = currents.Sensor
 pub type Codes = currents.Codes
 pub type Currents = currents.Currents
 pub type Reading = currents.Reading
+pub type CurrentLimit = currents.CurrentLimit
 
 // The hardware: a timer that runs freely, six switches, a converter, and a latch. The switches
 // follow the timer only while they're enabled and the latch is clear. Otherwise all six are off. A
@@ -112,6 +113,7 @@ pub unique type Driver {
   // The rest are only visible in this folder, where model.stet's proofs read them.
   internal readonly timing: Timing,
   internal readonly sensor: Sensor,
+  internal readonly limit_microamps: CurrentLimit?,
 
   // These mirror the timer, which has one plan waiting while it runs another. Samples arrive two
   // periods after their plan was made, and only that plan says which wires they're of.
@@ -180,13 +182,17 @@ pub unique type Driver {
   // No call polls the hardware, so the time that it spends there is bounded.
   claim every method { hardware_operations() <= 6 }
 
-  // What's claimed of each call is about the timing and the sensor that the driver was made with.
-  claim every method { @timing == old @timing and @sensor == old @sensor }
+  // What's claimed of each call is about what the driver was made with.
+  claim every method {
+    @timing == old @timing and @sensor == old @sensor and @limit_microamps == old @limit_microamps
+  }
 
-pub fn Driver.new(timing: Timing, sensor: Sensor) -> Driver {
+// Without a limit, only the board's interrupt notices an overcurrent.
+pub fn Driver.new(timing: Timing, sensor: Sensor, limit_microamps: CurrentLimit? = none) -> Driver {
   claim result.timing == timing and result.sensor == sensor and result.state == :stopped
+  claim result.limit_microamps == limit_microamps
 
-  Driver { timing, sensor }
+  Driver { timing, sensor, limit_microamps }
 }
 
 // Returns the amplitude that gives this peak voltage between two wires, or none if the supply can't
@@ -243,6 +249,9 @@ pub fn Driver.clear_fault(edit self) fails Problem uses Bridge {
 // Returns what was measured in the period that has just ended. A running driver has to get exactly
 // one such call in each period, or it faults.
 pub fn Driver.read_currents(edit self) -> Reading fails Problem uses Bridge {
+  // No current above the limit is ever returned.
+  claim if succeeds and @limit_microamps is some(limit) { result.is_within(limit) }
+
   // Nothing stops a healthy driver.
   claim fails
     == (not (old @state).is_started()

@@ -414,10 +414,10 @@ fn Rig.check_cycle(edit self, amplitude: Amplitude, angle: Angle) {
 }
 
 // README.md's driver and board, which trips at 12 A.
-fn pump_rig(motor: Motor) -> Rig {
+fn pump_rig(motor: Motor, limit: CurrentLimit? = 12_000_000) -> Rig {
   timing = Timing(period: 1000, dead_time: 20, settle_time: 30, sample_time: 10)
   hardware = Hardware { timing, sensor: test_sensor, ticks_per_second: 20e6 }
-  Rig { driver: Driver(timing, test_sensor), board: Board(hardware, motor) }
+  Rig { driver: Driver(timing, test_sensor, limit), board: Board(hardware, motor) }
 }
 
 // Handles interrupts as firmware would, up to and including the next period's.

@@ -28,6 +28,17 @@ pub fn Currents.of(self, wire: Wire) -> Int {
 // What was measured in a period. Nothing here is an estimate, or left over from an earlier one.
 pub type Reading = all_three(Currents) | only_one(Wire, Int) | unmeasured
 
+// The most that any wire may carry, in microamps and in either direction.
+pub type CurrentLimit = Int where it > 0
+
+pub spec fn Reading.is_within(self, limit: CurrentLimit) -> Bool {
+  match self {
+    :all_three(currents) => every wire: Wire { -limit <= currents.of(wire) <= limit }
+    :only_one(_, microamps) => -limit <= microamps <= limit
+    :unmeasured => true
+  }
+}
+
 // The converter's result for each of a period's two triggers, or none if it has none.
 pub type Codes = [u16?; 2]
 
