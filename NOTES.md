@@ -1,7 +1,6 @@
 # Notes
 
 ## Open questions
-- **Should the driver trip on a wire's current too?** Only the board's interrupt trips it, and the sensor never carries the current of the wire with the middle pulse. While the angle stays in one sector, that wire can reach twice the limit: a simulated board that trips at 12 A runs on with -11.5, 23 and -11.5 A. The reading shows it, so a caller can call `on_overcurrent`. The alternative is a limit that `read_currents` checks.
 - **May the first voltage be set outside the period's interrupt?** Here that can fault with `:missed_deadline` though no switch has moved, if the period ends during the call or its interrupt is still waiting. The alternative is to stay `:starting`, and try again in the next period.
 
 ## Rules that must always hold
@@ -12,6 +11,7 @@
 5. After an overcurrent everything is off, and stays off until the fault is cleared and the driver is started again.
 6. The calculation fits within every switching period.
 7. A started driver keeps running until it's stopped, or there's an overcurrent, or a call comes in the wrong period.
+8. A driver with a limit never returns a current above it. It latches everything off instead, until the fault is cleared and it's started again.
 
 ## Other rules
 - The hardware is a 16-bit timer with its own edges for each of the six switches, a sensor in the DC link, and a latch that holds the switches off.
@@ -22,12 +22,13 @@
 - Every pulse ends a dead time before its period does. So full amplitude is the supply's voltage less that share of it, and `amplitude_for` returns none for anything higher. It rounds down.
 - A pulse's length is counted before the pause is cut out of it. Each switch turns on a dead time late, and a pulse no longer than that leaves its high switch off. The voltage that this costs isn't compensated for, which matters at low voltage. With README.md's timing and a jammed motor, 30 V gives 2.2 A in place of 4.3.
 - Currents are as they were at the samples, switching ripple included, and not the period's mean. The two samples are a window apart, and the third current is worked out from them.
-- A code at either end of the converter's range counts as clipped, and isn't reported.
+- A code at either end of the converter's range counts as clipped, and isn't reported. For the limit alone, it counts as the current at that end, also in working out the third. So does a code above the highest.
+- A sample that wasn't triggered, or is from a period that the switches didn't follow, never trips the limit. A call in the wrong period is `:missed_deadline`, however large its currents.
 - After a start, the switches move from the period after the first `set_voltage`, and the first two readings are `:unmeasured`.
 - A period with no `set_voltage` repeats the last voltage. Once the driver is running, a second `read_currents` in one period is a fault, even if it runs on into the next. So is one that follows the first `set_voltage` in the same period.
 - A missed period is a fault that latches like an overcurrent, since the timer would be repeating an old voltage. The driver notices it at its next `read_currents` or `set_voltage`, and in no other call.
 - The board must have a watchdog that turns the switches off if the calls stop. That also covers a gap of 2^32 periods, which the driver can't see.
 - A driver must be stopped before it's replaced, since a new one takes the switches to be off.
-- `clear_fault` always leaves the switches off, and fails while the current is still too high. `stop` doesn't clear a fault.
+- `clear_fault` always leaves the switches off, and fails while the current is still too high for the board. It doesn't look at the driver's limit. `stop` doesn't clear a fault.
 - A fault keeps its first cause. An overcurrent that comes after a missed period was reported still sets the latch, but calls go on failing with `:missed_deadline`, and one `clear_fault` clears both.
 - On the simulated board, an interrupt waits until `run_until_interrupt` returns it. Setting the latch also answers an overcurrent.

@@ -16,7 +16,7 @@ fn main() {
   timing = Timing(period: 1000, dead_time: 20, settle_time: 30, sample_time: 10)
   sensor = Sensor { zero_code: 2048, highest_code: 4095, microamps_per_code: 10_000 }
   var board = Board(Hardware { timing, sensor, ticks_per_second: 20e6 })
-  var driver = Driver(timing, sensor)
+  var driver = Driver(timing, sensor, limit_microamps: 12_000_000)
   amplitude = driver.amplitude_for(millivolts: 30_000, supply_millivolts: 325_000) else return
 
   with Bridge = edit board { driver.start() }
@@ -45,6 +45,8 @@ fn main() {
 - **One driver** runs each board. It can't be copied, and it must be stopped before it's replaced. To change its timing or its sensor, `stop` it and then make another.
 - **Each period,** call `read_currents` and then `set_voltage`. Set the first voltage there too, and not straight after `start`. The voltage takes effect in the next period, and its currents are read in the one after.
 - **A reading** has all three currents whenever both windows are open and neither sample is clipped. A window is the dead, settling and sample times together. Up to a sixteenth of the period less its dead time, it opens at every voltage. A longer one can shut near full voltage, and that period then gives one wire's current.
+- **The current limit** is optional. The board's own trip sees only what the sensor carries, which is never the middle wire's current, so that wire can reach twice the board's trip. With a limit, `read_currents` sets the latch and fails with `:overcurrent` if any current in the reading is larger, in either direction. Exactly the limit is allowed.
+- **The limit can't see** the other two wires when a window is shut, or anything before the next reading. Nor can it see currents beyond the converter's range: a clipped sample counts as just the end of that range, so keep the limit below it. The board's trip is still needed.
 - **Faults** are an overcurrent and a missed period. Either turns all six switches off, and calls fail until you call `clear_fault` and then `start`. `on_overcurrent` needs no driver, so its interrupt may cut into any other call.
 
 ## What's proved
@@ -58,7 +60,8 @@ These hold for every timing, voltage and angle, on hardware that does what `Brid
 - **Windows.** The converter is triggered only where no switch moves from a settling time before the sample until it ends. It's triggered twice, one window apart, unless the middle pulse, or the time left around it, is shorter than a window.
 - **Readings.** A current is reported only from samples that had a trigger and weren't clipped, in a period when the switches followed the timer throughout. It's the true current of that wire, going by the settings that really ran, if the currents hold still between the two samples. Once the first voltage has run for a period, every good sample is reported.
 - **Faults.** Once the latch is set, the switches stay off until `clear_fault` and then `start`. `start`, `clear_fault`, `read_currents` and `set_voltage` succeed only if they've seen the latch clear. If one sees it set, or one of the last two finds the timer in the wrong period, it disables the switches and leaves the driver in a fault, which only `clear_fault` ends. Calls then fail with the `Problem` that was found.
-- **A healthy driver keeps running.** Once it's started, `read_currents` and `set_voltage` fail, or disable the switches, only for those two reasons. The wrong period may be too early as well as too late, as NOTES.md describes.
+- **The limit.** A driver with a limit never returns a current above it. It sets the latch and faults instead.
+- **A healthy driver keeps running.** Once it's started, `read_currents` and `set_voltage` fail, or disable the switches, only for the latch, the limit or the wrong period. The wrong period may be too early as well as too late, as NOTES.md describes.
 - **The work.** The driver's calls can't panic, overflow or hang, and each makes six hardware operations at most. They allocate nothing of their own, which the compiler checks on the `Bridge` in test/firmware.
 
 The rules for readings and faults span several calls, so they're proved on a model of the hardware (model.stet). There the calls come in any order, and before each hardware operation the latch may be set and any number of periods may end. The model has one driver, and assumes that a running driver gets a `read_currents` or a `set_voltage` at least once in 2^32 periods, which is 59 hours at 20 kHz. The watchdog has to cover a longer gap. Nothing proves that a real board, or simulator.stet, behaves as the model does. Noticing an overcurrent is the board's job, so the proofs start from its interrupt.
@@ -75,3 +78,4 @@ The rules for readings and faults span several calls, so they're proved on a mod
 
 - A missed period is a fault, on any processor. The driver notices it at its next `read_currents` or `set_voltage`.
 - A `Sensor` panics where it's made, unless its zero is inside its range and its scale isn't 0.
+- A current limit panics where it's given, unless it's positive. For a number from outside, `CurrentLimit.of` tests that.

@@ -59,12 +59,15 @@ pub port Bridge {
 claim never uses Bridge.load except [Driver.set_voltage]
 claim never uses Bridge.enable except [Driver.set_voltage]
 claim never uses Bridge.disable except [Driver.shut_down]
+claim never uses Bridge.trip except [on_overcurrent, Driver.read_currents]
 claim never uses Bridge.clear_trip except [Driver.clear_fault]
 
 // Whether the timer was in this period each time that it was asked.
 spec fn is_timer_in(period: u32) -> Bool {
   every Bridge.period_number() returned now { now == period }
 }
+
+spec fn is_latch_known_set() -> Bool { Bridge.is_tripped() returned true or Bridge.trip called }
 
 spec fn hardware_operations() -> Int {
   Bridge.load.calls.size
@@ -143,9 +146,9 @@ pub unique type Driver {
     before Bridge.enable() { old @state == :starting and Bridge.disable never called }
   }
 
-  // A call that sees the latch set ends in a fault, with the switches disabled too.
+  // A call that sees the latch set, or sets it, ends in a fault, with the switches disabled too.
   claim every pub method {
-    if Bridge.is_tripped() returned true { @state == :faulted(:overcurrent) }
+    if is_latch_known_set() { @state == :faulted(:overcurrent) }
   }
   claim every pub method {
     if @state != old @state and @state is :faulted(_) { Bridge.disable called }
@@ -154,7 +157,7 @@ pub unique type Driver {
   // A fault names its cause, and a call fails with the fault that it leaves.
   claim every pub method {
     if @state != old @state and @state is :faulted(problem) {
-      problem == :missed_deadline or Bridge.is_tripped() returned true
+      problem == :missed_deadline or is_latch_known_set()
     }
   }
   claim every pub method except [amplitude_for, stop] {  // Those two can't fail.
@@ -176,8 +179,8 @@ pub unique type Driver {
     }
   }
 
-  // Only the interrupt sets the latch.
-  claim every method { Bridge.trip never called }
+  // Only the interrupt, or a reading, sets the latch.
+  claim every method except [read_currents] { Bridge.trip never called }
 
   // No call polls the hardware, so the time that it spends there is bounded.
   claim every method { hardware_operations() <= 6 }
@@ -247,15 +250,25 @@ pub fn Driver.clear_fault(edit self) fails Problem uses Bridge {
 }
 
 // Returns what was measured in the period that has just ended. A running driver has to get exactly
-// one such call in each period, or it faults.
+// one such call in each period, or it faults. A current above its limit is an overcurrent.
 pub fn Driver.read_currents(edit self) -> Reading fails Problem uses Bridge {
   // No current above the limit is ever returned.
   claim if succeeds and @limit_microamps is some(limit) { result.is_within(limit) }
 
+  // It sets the latch just when the samples that it would have reported from are over the limit.
+  claim (Bridge.trip called)
+    == (old @state == :running
+      and is_timer_in((old @period_number) +% 1)
+      and Bridge.is_tripped() never returned true
+      and @limit_microamps is some(limit)
+      and old @active is some(finished)
+      and last Bridge.codes() returned codes
+      and currents.is_over_limit(@sensor, finished, codes, limit))
+
   // Nothing stops a healthy driver.
   claim fails
     == (not (old @state).is_started()
-      or Bridge.is_tripped() returned true
+      or is_latch_known_set()
       or (old @state == :running and not is_timer_in((old @period_number) +% 1)))
   claim if succeeds { @state == old @state and Bridge.disable never called }
   claim if fails and (old @state).is_started() { @state is :faulted(_) }
@@ -298,6 +311,11 @@ pub fn Driver.read_currents(edit self) -> Reading fails Problem uses Bridge {
   if called_in != @period_number { @fault(:missed_deadline) }
   @check_deadline()
   finished = replace(edit @active, @loaded) else return :unmeasured
+  if @limit_microamps is some(limit) and currents.is_over_limit(@sensor, finished, codes, limit) {
+    Bridge.trip()
+    @fault(:overcurrent)
+  }
+
   currents.reconstruct(@sensor, finished, codes)
 }
 

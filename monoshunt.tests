@@ -1,3 +1,5 @@
+import sim
+import tasks
 import ./simulator { Board, Hardware, Motor }
 
 const test_sensor = Sensor { zero_code: 2048, highest_code: 4095, microamps_per_code: 10_000 }
@@ -413,10 +415,10 @@ fn Rig.check_cycle(edit self, amplitude: Amplitude, angle: Angle) {
   expect reading == :unmeasured or is_true(reading)
 }
 
-// README.md's driver and board, which trips at 12 A.
-fn pump_rig(motor: Motor, limit: CurrentLimit? = 12_000_000) -> Rig {
+// By default, this is README.md's driver and board.
+fn pump_rig(motor: Motor, limit: CurrentLimit? = 12_000_000, trip_amps: F64 = 12.0) -> Rig {
   timing = Timing(period: 1000, dead_time: 20, settle_time: 30, sample_time: 10)
-  hardware = Hardware { timing, sensor: test_sensor, ticks_per_second: 20e6 }
+  hardware = Hardware { timing, sensor: test_sensor, ticks_per_second: 20e6, trip_amps }
   Rig { driver: Driver(timing, test_sensor, limit), board: Board(hardware, motor) }
 }
 
@@ -447,4 +449,83 @@ test "starting into a pump that's still turning trips before any reading is over
   }
 
   expect rig.driver.state == :faulted(:overcurrent)
+}
+
+// A jammed motor whose currents stay wherever a test puts them.
+const held_motor = Motor { henries: 1e9, is_jammed: true }
+
+// Runs the switches, and holds these currents from the start of a period.
+fn held_rig(amps: [F64; 3], limit: CurrentLimit? = 12_000_000, trip_amps: F64 = 12.0) -> Rig {
+  var rig = pump_rig(held_motor, limit, trip_amps)
+  rig.start()
+  for _ in 0..3 { _ = rig.serve() }
+  rig.board.motor.amps = amps
+  rig
+}
+
+test "a current that the sensor never carries trips the limit, and latches like any overcurrent" {
+  var rig = held_rig([-11.5, 23.0, -11.5])
+  expect rig.serve() fails :overcurrent
+  rig.board.run_tick()
+  expect rig.board.switches() == [:neither, :neither, :neither]
+  expect rig.start() fails :overcurrent
+  if each(false, true) {
+    rig.driver = pump_rig(held_motor).driver
+    expect rig.start() fails :overcurrent
+  }
+
+  expect rig.clear_fault() fails :overcurrent
+  rig.board.motor.amps = [0.0; 3]
+  rig.board.run_tick()
+  rig.clear_fault()
+  rig.start()
+  for _ in 0..2 { expect rig.serve() == :unmeasured }
+  expect rig.serve() == :all_three(Currents { a: 0, b: 0, c: 0 })
+}
+
+test "a driver with no limit ignores the currents' size" {
+  var rig = held_rig([-11.5, 23.0, -11.5], limit: none)
+  for _ in 0..3 {
+    expect rig.serve() == :all_three(Currents { a: -11_500_000, b: 23_000_000, c: -11_500_000 })
+  }
+}
+
+test "exactly the limit is allowed, and no more" {
+  var rig = held_rig([-6.0, 12.0, -6.0])
+  for _ in 0..3 {
+    expect rig.serve() == :all_three(Currents { a: -6_000_000, b: 12_000_000, c: -6_000_000 })
+  }
+
+  rig.board.motor.amps = [6.0, -12.01, 6.01]
+  expect rig.serve() fails :overcurrent
+}
+
+test "a clipped sample counts against the limit, and still isn't reported" {
+  var low = held_rig([25.0, -12.5, -12.5], limit: 15_000_000, trip_amps: 100.0)
+  expect low.serve() fails :overcurrent
+  var high = held_rig([25.0, -12.5, -12.5], limit: 21_000_000, trip_amps: 100.0)
+  expect high.serve() == :only_one(:c, -12_500_000)
+}
+
+test "a call in the wrong period is a missed period, however large its currents" {
+  var rig = held_rig([-11.5, 23.0, -11.5])
+  _ = rig.finish_period()
+  var bridge = Preempted { board: rig.board, event: :period_ends, operations_left: each(0..4) }
+  with Bridge = edit bridge { expect rig.driver.read_currents() fails :missed_deadline }
+  with Bridge = edit bridge.board { expect not Bridge.is_tripped() }
+}
+
+test "samples that are taken while the switches are off don't trip the limit" {
+  var rig = held_rig([-11.5, 23.0, -11.5], trip_amps: 100.0)
+  rig.stop()
+  rig.start()
+  for _ in 0..2 { expect rig.serve() == :unmeasured }
+  expect rig.serve() fails :overcurrent
+}
+
+test "a limit has to be positive" {
+  limit = each(0, -1, Int.min_value())
+  sim.allow_panics(1)
+  expect tasks.isolated(() => Driver(test_timing(), test_sensor, limit).state) fails _
+  expect Driver(test_timing(), test_sensor, limit_microamps: 1).state == :stopped
 }

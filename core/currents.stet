@@ -100,11 +100,37 @@ pub fn reconstruct(sensor: Sensor, plan: Plan, codes: Codes) -> Reading {
   }
 }
 
+// Whether the samples show too much current in any wire. A clipped one can't be reported, but it
+// counts here, or the largest currents of all would go unnoticed.
+pub fn is_over_limit(sensor: Sensor, plan: Plan, codes: Codes, limit: CurrentLimit) -> Bool {
+  claim result or reconstruct(sensor, plan, codes).is_within(limit)
+
+  // It runs in an interrupt, in every period.
+  claim terminates
+  claim never allocates
+
+  first = sensor.clipped_microamps(plan.settings.triggers[0], codes[0])
+  second = sensor.clipped_microamps(plan.settings.triggers[1], codes[1])
+  match (first, second) {
+    (some(one_high), some(two_high)) =>
+      one_high.abs() > limit or two_high.abs() > limit or (two_high - one_high).abs() > limit
+    (some(only), none) | (none, some(only)) => only.abs() > limit
+    (none, none) => false
+  }
+}
+
 // Any 16-bit code times any 32-bit scale.
 type Sample = Int where -(1 << 47) <= it <= 1 << 47
 
 fn Sensor.microamps(self, trigger: u16?, converted: u16?) -> Sample? {
   code = try converted
-  if trigger is none or code == 0 or code >= @highest_code { return none }
-  (Int(code) - Int(@zero_code)) * Int(@microamps_per_code)
+  if code == 0 or code >= @highest_code { return none }
+  @clipped_microamps(trigger, code)
+}
+
+// A clipped sample gives the current at its end of the converter's range.
+fn Sensor.clipped_microamps(self, trigger: u16?, converted: u16?) -> Sample? {
+  code = try converted
+  if trigger is none { return none }
+  (Int(min(code, @highest_code)) - Int(@zero_code)) * Int(@microamps_per_code)
 }

@@ -40,3 +40,29 @@ test "an amplifier may invert" {
   expect reconstruct(sensor, settings.plan(Timing(5000, 100, 250, 50), 0, 0), [2047, 2045])
     == :all_three(Currents { a: 10_000, b: 20_000, c: -30_000 })
 }
+
+fn is_over_at(amplitude: u16, angle: u16, codes: Codes, limit: CurrentLimit) -> Bool {
+  plan = settings.plan(Timing(5000, 100, 250, 50), amplitude, angle)
+  is_over_limit(sensor_12_bit, plan, codes, limit)
+}
+
+test "the limit applies to each of the three currents, and a clipped one is at its end of the range" {
+  (codes, largest): (Codes, Int) = each(
+    ([2348, 2148], 3_000_000),
+    ([1948, 1748], 3_000_000),
+    ([2148, 1848], 3_000_000),
+    ([4095, 4095], 20_470_000),
+    ([65_535, none], 20_470_000),
+    ([none, 0], 20_480_000),
+    ([4095, 1948], 21_470_000),
+    ([0, 4095], 40_950_000),
+  )
+  expect is_over_at(0, 0, codes, largest - 1)
+  expect not is_over_at(0, 0, codes, largest)
+}
+
+test "with a window shut, the limit applies to the other sample alone" {
+  (angle, codes): (u16, Codes) = each((0, [2148, 0]), (10_923, [4095, 1948]))
+  expect is_over_at(65_535, angle, codes, 999_999)
+  expect not is_over_at(65_535, angle, codes, 1_000_000)
+}

@@ -77,7 +77,10 @@ fn is_in_budget(
 
 fn main() -> u8 {
   sensor = Sensor { zero_code: 2048, highest_code: 4095, microamps_per_code: 10_000 }
-  var driver = Driver(Timing(5000, 100, 250, 50), sensor), registers = Registers {}
+
+  // No codes can reach this limit, so the whole check is timed and never trips.
+  var driver = Driver(Timing(5000, 100, 250, 50), sensor, limit_microamps: 41_000_000)
+  var registers = Registers {}
   with Bridge = edit registers { driver.start() }
 
   var checksum = 0, slowest_ns = 0.0
