@@ -60,7 +60,7 @@ These hold for every timing, voltage and angle, on hardware that does what `Brid
 - **Windows.** The converter is triggered only where no switch moves from a settling time before the sample until it ends. It's triggered twice, one window apart, unless the middle pulse, or the time left around it, is shorter than a window.
 - **Readings.** A current is reported only from samples that had a trigger and weren't clipped, in a period when the switches followed the timer throughout. It's the true current of that wire, going by the settings that really ran, if the currents hold still between the two samples. Once the first voltage has run for a period, every good sample is reported.
 - **Faults.** Once the latch is set, the switches stay off until `clear_fault` and then `start`. `start`, `clear_fault`, `read_currents` and `set_voltage` succeed only if they've seen the latch clear. If one sees it set, or one of the last two finds the timer in the wrong period, it disables the switches and leaves the driver in a fault, which only `clear_fault` ends. Calls then fail with the `Problem` that was found.
-- **The limit.** A driver with a limit never returns a current above it. It sets the latch and faults instead.
+- **The limit.** A driver with a limit never returns a current above it. It sets the latch and faults instead. It does that only if a wire's true current was over the limit, in a period when the switches followed the timer throughout. As for readings, that's if the currents hold still between the samples, and also if the converter clips only at the ends of its range. That a clipped sample does trip it is only tested.
 - **A healthy driver keeps running.** Once it's started, `read_currents` and `set_voltage` fail, or disable the switches, only for the latch, the limit or the wrong period. The wrong period may be too early as well as too late, as NOTES.md describes.
 - **The work.** The driver's calls can't panic, overflow or hang, and each makes six hardware operations at most. They allocate nothing of their own, which the compiler checks on the `Bridge` in test/firmware.
 

@@ -4,9 +4,10 @@
 
 import ./core/settings { Plan }
 import ./monoshunt {
-  Amplitude, Angle, Bridge, Codes, Currents, Driver, Reading, Sensor, Settings, Timing,
+  Amplitude, Angle, Bridge, Codes, CurrentLimit, Currents, Driver, Reading, Sensor, Settings,
+  Timing,
 }
-import ./proved { could_give, is_true_of }
+import ./proved { clips_truly, could_give, is_true_of }
 
 // All that's outside the driver's control. The proofs hold whatever it answers.
 pub port World {
@@ -144,8 +145,13 @@ spec fn Inverter.is_held_off(self) -> Bool {
   @hardware.is_latched or @driver.state is :stopped | :faulted(_)
 }
 
-pub fn Inverter.new(timing: Timing, sensor: Sensor, period_number: u32) -> Inverter {
-  Inverter { driver: Driver(timing, sensor), hardware: Hardware { period_number } }
+pub fn Inverter.new(
+  timing: Timing,
+  sensor: Sensor,
+  period_number: u32,
+  limit: CurrentLimit? = none,
+) -> Inverter {
+  Inverter { driver: Driver(timing, sensor, limit), hardware: Hardware { period_number } }
 }
 
 pub fn Inverter.wait(edit self) { @hardware.let_time_pass() }
@@ -181,6 +187,24 @@ pub fn Inverter.read_currents(edit self) -> Reading {
         is_true_of(result, currents)
       }
     }
+  }
+
+  // Likewise the driver only sets the latch if a wire really was over its limit, in such a period.
+  claim if Hardware.trip called {
+    @driver.limit_microamps is some(limit)
+      and @hardware.sampled is some(settings)
+      and every currents: Currents {
+        if could_give(currents, @driver.timing, @driver.sensor, settings, @hardware.codes)
+            and clips_truly(currents, @driver.timing, @driver.sensor, settings, @hardware.codes) {
+          not Reading.all_three(currents).is_within(limit)
+        }
+      }
+  }
+
+  // An overcurrent that it reports for the first time has latched the board, and not just the
+  // driver.
+  claim if old @driver.state == :running and @driver.state == :faulted(:overcurrent) {
+    @hardware.is_latched
   }
 
   with Bridge = edit @hardware { @driver.read_currents() }

@@ -1,6 +1,8 @@
 // The rules as the switches and the sensor see them, one tick at a time. Only proofs use this file.
 
-import ./core/currents { Codes, Currents, Reading, Sensor, reconstruct }
+import ./core/currents {
+  Codes, CurrentLimit, Currents, Reading, Sensor, is_over_limit, reconstruct,
+}
 import ./core/modulation { Sector, Wire }
 import ./core/settings { Plan, Settings }
 import ./core/timing { Timing }
@@ -77,6 +79,28 @@ pub spec fn could_give(
   }
 }
 
+// Whether each clipped code that was taken in quiet came from a current that was at its end of the
+// converter's range, or beyond it. Only the limit relies on that.
+pub spec fn clips_truly(
+  currents: Currents,
+  timing: Timing,
+  sensor: Sensor,
+  settings: Settings,
+  codes: Codes,
+) -> Bool {
+  every sample in 0..2 {
+    if settings.triggers[sample] is some(at)
+        and is_quiet(timing, settings, at)
+        and codes[sample] is some(code)
+        and (code == 0 or code >= sensor.highest_code) {
+      end_code = if code == 0 { 0 } else { sensor.highest_code }
+      end = (end_code - sensor.zero_code) * sensor.microamps_per_code
+      carried = sensor_current(settings, at, currents)
+      if end > 0 { carried >= end } else { carried <= end }
+    }
+  }
+}
+
 pub spec fn is_true_of(reading: Reading, currents: Currents) -> Bool {
   match reading {
     :all_three(found) => found == currents
@@ -96,4 +120,20 @@ pub proof fn readings_are_true(
   require plan.is_sound(timing), could_give(currents, timing, sensor, plan.settings, codes)
 
   claim is_true_of(reconstruct(sensor, plan, codes), currents)
+}
+
+// Currents that are within the limit never trip it, even where a sample is clipped.
+pub proof fn trips_are_true(
+  currents: Currents,
+  timing: Timing,
+  sensor: Sensor,
+  plan: Plan,
+  codes: Codes,
+  limit: CurrentLimit,
+) {
+  require plan.is_sound(timing), could_give(currents, timing, sensor, plan.settings, codes)
+  require clips_truly(currents, timing, sensor, plan.settings, codes)
+  require Reading.all_three(currents).is_within(limit)
+
+  claim not is_over_limit(sensor, plan, codes, limit)
 }
