@@ -529,3 +529,27 @@ test "a limit has to be positive" {
   expect tasks.isolated(() => Driver(test_timing(), test_sensor, limit).state) fails _
   expect Driver(test_timing(), test_sensor, limit_microamps: 1).state == :stopped
 }
+
+const no_current = Reading.all_three(Currents { a: 0, b: 0, c: 0 })
+
+fn Rig.set_voltage(edit self, amplitude: Amplitude, angle: Angle) {
+  with Bridge = edit @board { @driver.set_voltage(amplitude, angle) }
+}
+
+// Starts as start-up code does, this far into a period whose interrupt is still waiting.
+fn rig_started_at(tick: Int) -> Rig {
+  var rig = pump_rig(held_motor)
+  for _ in 0..1000 + tick { rig.board.run_tick() }
+  rig.start()
+  rig.set_voltage(0, 0)
+  rig
+}
+
+test "start-up code may set the first voltage at any tick, with an interrupt waiting" {
+  set_time_limit(120s)
+  var rig = rig_started_at(each(0..1000))
+  expect rig.serve() == :unmeasured
+  second = rig.serve()
+  expect second == :unmeasured or second == no_current
+  for _ in 0..2 { expect rig.serve() == no_current }
+}
