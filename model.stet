@@ -209,3 +209,52 @@ pub fn Inverter.read_currents(edit self) -> Reading {
 
   with Bridge = edit @hardware { @driver.read_currents() }
 }
+
+// Lets one period end, just before the operation that it counts down to. With none, no period ends.
+type Punctual { operations_left: u8? }
+
+Punctual is World {
+  fn periods_ended(edit self) -> u32 {
+    left = @operations_left else return 0
+    @operations_left = u8.of(Int(left) - 1)
+    if left == 0 { 1 } else { 0 }
+  }
+
+  fn is_current_too_high(self) -> Bool { World.is_current_too_high() }
+  fn codes(self) -> Codes { World.codes() }
+}
+
+// The interrupt's handler, which is done before its period ends.
+fn serve(edit inverter: Inverter, amplitude: Amplitude, angle: Angle) {
+  with World = Punctual { operations_left: none } {
+    _ = inverter.read_currents()
+    inverter.set_voltage(amplitude, angle)
+  }
+}
+
+// Sets the first voltage, with a period ending before any one of its operations or not at all. Then
+// it serves the interrupt that may be waiting, and each one after that.
+pub fn run_from_first_voltage(
+  edit inverter: Inverter,
+  period_ends_at: u8?,
+  first: (Amplitude, Angle),
+  waiting: (Amplitude, Angle)?,
+  later: [(Amplitude, Angle)],
+) {
+  require inverter.driver.state == :starting
+
+  // However it began, nothing but an overcurrent stops a driver that's served on time.
+  claim if succeeds { inverter.driver.state == :running } else { inverter.hardware.is_latched }
+
+  with World = Punctual { operations_left: period_ends_at } {
+    inverter.set_voltage(first.0, first.1)
+  }
+
+  if waiting is some((amplitude, angle)) { serve(edit inverter, amplitude, angle) }
+  for (amplitude, angle) in later {
+    invariant inverter.driver.state == :running and inverter.hardware.unseen_periods == 0
+
+    with World = Punctual { operations_left: 0 } { inverter.wait() }
+    serve(edit inverter, amplitude, angle)
+  }
+}
