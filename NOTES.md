@@ -1,16 +1,16 @@
 # Notes
 
 ## Open questions
-- **May the first voltage be set outside the period's interrupt?** Here that can fault with `:missed_deadline` though no switch has moved, if the period ends during the call or its interrupt is still waiting. The alternative is to stay `:starting`, and try again in the next period.
+- **May the interrupt that was waiting at start-up run into the next period?** It can begin just before its period ends. If that ends before its `set_voltage` does, the voltage is late, and that's `:missed_deadline`, since only the first one may cross into a new period. A real handler takes time, so this can still stop a start, unless the caller does as README.md says. The alternative is to allow one late `set_voltage` before the first reading that's due, at the cost of one more `:unmeasured`.
 
 ## Rules that must always hold
 1. The two switches on one wire are never on together, and always have the required pause between them, even from one period into the next.
 2. Shifting a pulse keeps its length in timer ticks exactly.
 3. The pulses give the voltage and the angle that were asked for, before the pauses are cut out of them.
-4. A sample from too short a window is never reported as measured, and no sample is credited to the wrong wire.
+4. A sample from too short a window is never reported as measured, and no reading is ever of the wrong period or the wrong wire.
 5. After an overcurrent everything is off, and stays off until the fault is cleared and the driver is started again.
 6. The calculation fits within every switching period.
-7. A started driver keeps running until it's stopped, or there's an overcurrent, or a call comes in the wrong period.
+7. Whenever its first voltage was set, a driver that's served in each period's interrupt keeps running until it's stopped, there's an overcurrent, or a period is really missed.
 8. A driver with a limit never returns a current above it. It latches everything off instead, until the fault is cleared and it's started again.
 
 ## Other rules
@@ -24,8 +24,10 @@
 - Currents are as they were at the samples, switching ripple included, and not the period's mean. The two samples are a window apart, and the third current is worked out from them.
 - A code at either end of the converter's range counts as clipped, and isn't reported. For the limit alone, it counts as the current at that end, also in working out the third. So does a code above the highest.
 - A sample that wasn't triggered, or is from a period that the switches didn't follow, never trips the limit. A call in the wrong period is `:missed_deadline`, however large its currents.
-- After a start, the switches move from the period after the first `set_voltage`, and the first two readings are `:unmeasured`.
-- A period with no `set_voltage` repeats the last voltage. Once the driver is running, a second `read_currents` in one period is a fault, even if it runs on into the next. So is one that follows the first `set_voltage` in the same period.
+- The first `set_voltage` after a start may come at any moment. One period may end during it, and it then counts as made in the new period, though the switches may already move in that one. If more end, that's a missed period.
+- In the period of the first voltage, any later `read_currents` gives `:unmeasured` and isn't a fault, and a later `set_voltage` replaces the voltage. Both still notice the latch.
+- The switches move from the period after that of the first voltage. That period's reading is `:unmeasured` too, and currents arrive in the next.
+- A period with no `set_voltage` repeats the last voltage. After the period of the first voltage, a second `read_currents` in one period is a fault, even if it runs on into the next. So is a skipped period, or a `set_voltage` that doesn't end in the period of the reading before it.
 - A missed period is a fault that latches like an overcurrent, since the timer would be repeating an old voltage. The driver notices it at its next `read_currents` or `set_voltage`, and in no other call.
 - The board must have a watchdog that turns the switches off if the calls stop. That also covers a gap of 2^32 periods, which the driver can't see.
 - A driver must be stopped before it's replaced, since a new one takes the switches to be off.

@@ -67,6 +67,11 @@ spec fn is_timer_in(period: u32) -> Bool {
   every Bridge.period_number() returned now { now == period }
 }
 
+// Whether the timer got no further than the period after the one that it was first seen in.
+spec fn is_timer_within_a_period() -> Bool {
+  after Bridge.period_number() returned began { is_timer_in(began) or is_timer_in(began +% 1) }
+}
+
 spec fn is_latch_known_set() -> Bool { Bridge.is_tripped() returned true or Bridge.trip called }
 
 spec fn hardware_operations() -> Int {
@@ -119,7 +124,8 @@ pub unique type Driver {
   internal readonly limit_microamps: CurrentLimit?,
 
   // These mirror the timer, which has one plan waiting while it runs another. Samples arrive two
-  // periods after their plan was made, and only that plan says which wires they're of.
+  // periods after their plan was made, and only that plan says which wires they're of. None is
+  // active until the first reading after the period of the first voltage.
   internal readonly loaded: Plan? = none,
   internal readonly active: Plan? = none,
 
@@ -129,6 +135,9 @@ pub unique type Driver {
 }
   // No plan outlives a shutdown, so nothing from before one is reported after it.
   claim @state == :running or (@loaded is none and @active is none)
+
+  // So only a driver that has just been given its first voltage runs with no active plan.
+  claim if @state == :running { @loaded is not none }
 
   claim every method {
     before Bridge.load(sent) { sent.is_safe(old @timing) }
@@ -249,8 +258,15 @@ pub fn Driver.clear_fault(edit self) fails Problem uses Bridge {
   @check_latch()
 }
 
-// Returns what was measured in the period that has just ended. A running driver has to get exactly
-// one such call in each period, or it faults. A current above its limit is an overcurrent.
+// Whether a reading has to move the mirror on by a period. None does until the period of the first
+// voltage is over.
+spec fn Driver.is_reading_due(self) -> Bool {
+  @state == :running and not (@active is none and is_timer_in(@period_number))
+}
+
+// Returns what was measured in the period that has just ended. After the period of its first
+// voltage, a driver has to get exactly one such call in each period, or it faults. A current above
+// its limit is an overcurrent.
 pub fn Driver.read_currents(edit self) -> Reading fails Problem uses Bridge {
   // No current above the limit is ever returned.
   claim if succeeds and @limit_microamps is some(limit) { result.is_within(limit) }
@@ -269,7 +285,7 @@ pub fn Driver.read_currents(edit self) -> Reading fails Problem uses Bridge {
   claim fails
     == (not (old @state).is_started()
       or is_latch_known_set()
-      or (old @state == :running and not is_timer_in((old @period_number) +% 1)))
+      or ((old self).is_reading_due() and not is_timer_in((old @period_number) +% 1)))
   claim if succeeds { @state == old @state and Bridge.disable never called }
   claim if fails and (old @state).is_started() { @state is :faulted(_) }
 
@@ -280,7 +296,7 @@ pub fn Driver.read_currents(edit self) -> Reading fails Problem uses Bridge {
 
   // Likewise, the period has to be the expected one both before and after they're fetched.
   // Otherwise they could be from an earlier period, or a later one.
-  claim if succeeds and old @state == :running {
+  claim if succeeds and (old self).is_reading_due() {
     @period_number == (old @period_number) +% 1
       and is_timer_in(@period_number)
       and after Bridge.codes() returned _ { Bridge.period_number called }
@@ -299,7 +315,14 @@ pub fn Driver.read_currents(edit self) -> Reading fails Problem uses Bridge {
   }
 
   // As in the timer, the plan that was waiting is now running, and repeats unless it's replaced.
-  claim if succeeds { @active == old @loaded and @loaded == old @loaded }
+  claim if succeeds { @loaded == old @loaded }
+  claim if succeeds {
+    if (old self).is_reading_due() {
+      @active == old @loaded
+    } else {
+      @active is none and @period_number == old @period_number
+    }
+  }
 
   @check_started()
   called_in = Bridge.period_number()
@@ -307,9 +330,12 @@ pub fn Driver.read_currents(edit self) -> Reading fails Problem uses Bridge {
   @check_latch()
   if @state == :starting { return :unmeasured }
 
+  // The first voltage may have been set while this period's interrupt was still waiting.
+  if @active is none and called_in == @period_number { return :unmeasured }
+
   @period_number = @period_number +% 1
-  if called_in != @period_number { @fault(:missed_deadline) }
-  @check_deadline()
+  @check_period(called_in)
+  @check_period(Bridge.period_number())
   finished = replace(edit @active, @loaded) else return :unmeasured
   if @limit_microamps is some(limit) and currents.is_over_limit(@sensor, finished, codes, limit) {
     Bridge.trip()
@@ -320,14 +346,16 @@ pub fn Driver.read_currents(edit self) -> Reading fails Problem uses Bridge {
 }
 
 // Sets the voltage from the next period on. It faults unless it's done within the same period as
-// the `read_currents` before it. The first one after a start only has to end in the period that it
-// began in, and the next `read_currents` is then due in the period after that.
+// the `read_currents` before it. The first one after a start may come at any moment, and one period
+// may end during it. It counts as made in the period that it ends in, where another may replace it.
 pub fn Driver.set_voltage(edit self, amplitude: Amplitude, angle: Angle) fails Problem uses Bridge {
   // Nothing stops a healthy driver, and one that's starting does enable the switches.
   claim fails
     == (not (old @state).is_started()
       or Bridge.is_tripped() returned true
-      or not is_timer_in(@period_number))
+      or (old @state == :starting and not is_timer_within_a_period())
+      or (old @state == :running and not is_timer_in(@period_number)))
+  claim before Bridge.load(_) { old @state == :running or Bridge.period_number called }
   claim if old @state == :starting {
     any Bridge.period_number() returned now { now == @period_number }
   } else {
@@ -346,8 +374,8 @@ pub fn Driver.set_voltage(edit self, amplitude: Amplitude, angle: Angle) fails P
   claim if succeeds { Bridge.load called and @state == :running }
   claim before Bridge.enable() { Bridge.load called }
 
-  // It succeeds only if the latch was clear, and the period hadn't ended, when the settings were
-  // in.
+  // It succeeds only if the latch was clear, and the timer in the mirror's period, when the
+  // settings were in.
   claim if succeeds {
     after Bridge.load(_) returned _ { Bridge.is_tripped() returned false }
   }
@@ -368,17 +396,23 @@ pub fn Driver.set_voltage(edit self, amplitude: Amplitude, angle: Angle) fails P
   }
 
   @check_started()
-  if @state == :starting { @period_number = Bridge.period_number() }
+  is_first = @state == :starting
+  if is_first { @period_number = Bridge.period_number() }
   plan = settings.plan(@timing, amplitude, angle)
   Bridge.load(plan.settings)
   @loaded = plan
-  if @state == :starting {
+  if is_first {
     Bridge.enable()
     @state = :running
   }
 
   @check_latch()
-  @check_deadline()
+  ended_in = Bridge.period_number()
+
+  // If a period has ended, there's no telling whether the switches were enabled in time for the new
+  // one. So its samples are passed over, as if they weren't.
+  if is_first and ended_in == @period_number +% 1 { @period_number = ended_in }
+  @check_period(ended_in)
 }
 
 fn Driver.check_started(self) fails Problem {
@@ -393,8 +427,8 @@ fn Driver.check_latch(edit self) fails Problem {
   if Bridge.is_tripped() { @fault(:overcurrent) }
 }
 
-fn Driver.check_deadline(edit self) fails Problem {
-  if Bridge.period_number() != @period_number { @fault(:missed_deadline) }
+fn Driver.check_period(edit self, now: u32) fails Problem {
+  if now != @period_number { @fault(:missed_deadline) }
 }
 
 fn Driver.fault(edit self, problem: Problem) fails Problem {
@@ -403,6 +437,8 @@ fn Driver.fault(edit self, problem: Problem) fails Problem {
 }
 
 fn Driver.shut_down(edit self, state: State) {
+  proved require not state.is_started()
+
   Bridge.disable()
   @loaded = none
   @active = none

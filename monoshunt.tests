@@ -212,13 +212,14 @@ test "a fault can't be cleared while the current is still too high" {
 
 // A board on which something else happens just before one of the driver's operations.
 type Preempted { board: Board, event: Event, operations_left: Int }
-type Event = overcurrent | period_ends
+type Event = overcurrent | period_ends | two_periods_end
 
 fn Preempted.count(edit self) {
   if @operations_left == 0 {
     match @event {
       :overcurrent => with Bridge = edit @board { on_overcurrent() }
       :period_ends => _ = run_to_period_end(edit @board)
+      :two_periods_end => for _ in 0..2 { _ = run_to_period_end(edit @board) }
     }
   }
 
@@ -311,7 +312,7 @@ test "wherever the driver runs out of time, it faults before it can report a wro
   expect not rig.finish_period()
 }
 
-test "a late start either faults or measures truly" {
+test "a late start measures truly, and doesn't fault" {
   var rig = Rig(), operations_left = each(0..9)
   for _ in 0..5 {
     if rig.preempted_cycle(:period_ends, edit operations_left) is some(reading) {
@@ -321,6 +322,8 @@ test "a late start either faults or measures truly" {
     was_on = rig.finish_period()
     expect not was_on or rig.driver.state == :running
   }
+
+  expect rig.driver.state == :running
 }
 
 test "a skipped period is a fault, which latches like an overcurrent" {
@@ -552,4 +555,87 @@ test "start-up code may set the first voltage at any tick, with an interrupt wai
   second = rig.serve()
   expect second == :unmeasured or second == no_current
   for _ in 0..2 { expect rig.serve() == no_current }
+}
+
+// Sets a voltage, with a period ending just before one of the call's hardware operations.
+fn Rig.set_voltage_across_periods(edit self, operation: Int, amplitude: Amplitude, angle: Angle) {
+  var bridge = Preempted { board: @board, event: :period_ends, operations_left: operation }
+  with Bridge = edit bridge { @driver.set_voltage(amplitude, angle) }
+  expect bridge.operations_left < 0
+  @board = bridge.board
+}
+
+test "a period may end anywhere in the first set_voltage" {
+  var rig = pump_rig(Motor { ..held_motor, amps: [3.0, -7.0, 4.0] })
+  rig.board.periods = each(0, u32.max_value())
+  rig.start()
+
+  // The second is in another sector than the voltages that follow, so a mix-up would swap wires.
+  (amplitude, angle): (Amplitude, Angle) = each((0, 0), (30_000, 30_000))
+  rig.set_voltage_across_periods(each(0..5), amplitude, angle)
+  for _ in 0..2 { expect rig.serve() == :unmeasured }
+  for _ in 0..3 { expect rig.serve() == :all_three(steady) }
+}
+
+test "in the period of the first voltage, readings are unmeasured and a voltage replaces it" {
+  var rig = Rig()
+  rig.start()
+  rig.set_voltage(0, 0)
+  for _ in 0..each(0..4) {
+    with Bridge = edit rig.board { expect rig.driver.read_currents() == :unmeasured }
+  }
+
+  rig.set_voltage(65_535, 10_923)
+  expect not rig.finish_period()
+  with Bridge = edit rig.board { expect rig.driver.read_currents() == :unmeasured }
+  expect rig.cycle(0, 0) == :only_one(:c, steady.c)
+}
+
+test "after the period of the first voltage, a skipped period is a fault" {
+  var rig = rig_started_at(each(0, 500, 998, 999))
+  _ = rig.serve()
+  _ = rig.board.run_until_interrupt()
+  expect rig.serve() fails :missed_deadline
+}
+
+test "after the period of the first voltage, a second reading is a fault" {
+  var rig = rig_started_at(500)
+  for _ in 0..2 { _ = rig.serve() }
+  with Bridge = edit rig.board { expect rig.driver.read_currents() fails :missed_deadline }
+}
+
+test "only the first set_voltage may run into the next period" {
+  var rig = rig_started_at(500)
+  _ = rig.serve()
+  expect rig.set_voltage_across_periods(each(0..3), 0, 0) fails :missed_deadline
+}
+
+test "a waiting interrupt's reading may run into the next period, but its voltage is then late" {
+  var rig = rig_started_at(500)
+  var bridge = Preempted { board: rig.board, event: :period_ends, operations_left: each(1..3) }
+  with Bridge = edit bridge {
+    expect rig.driver.read_currents() == :unmeasured
+    expect rig.driver.set_voltage(0, 0) fails :missed_deadline
+  }
+}
+
+test "in the period of the first voltage, both calls notice the latch" {
+  var rig = rig_started_at(each(0, 500, 998, 999))
+  rig.trip()
+  if each(true, false) {
+    expect rig.board.run_until_interrupt() == :period_started
+    with Bridge = edit rig.board { expect rig.driver.read_currents() fails :overcurrent }
+  } else {
+    expect rig.set_voltage(0, 0) fails :overcurrent
+  }
+
+  for _ in 0..3 { expect not rig.finish_period() }
+}
+
+test "two periods that end during the first set_voltage are a missed period" {
+  var rig = Rig()
+  rig.start()
+  var bridge = Preempted { board: rig.board, event: :two_periods_end, operations_left: each(1..5) }
+  with Bridge = edit bridge { expect rig.driver.set_voltage(0, 0) fails :missed_deadline }
+  for _ in 0..2 { expect not run_to_period_end(edit bridge.board) }
 }
