@@ -61,18 +61,19 @@ These hold for every timing, voltage and angle, on hardware that does what `Brid
 - **Windows.** The converter is triggered only where no switch moves from a settling time before the sample until it ends. It's triggered twice, one window apart, unless the middle pulse, or the time left around it, is shorter than a window.
 - **Readings.** A current is reported only from samples that had a trigger and weren't clipped, in a period when the switches followed the timer throughout. It's the true current of that wire, going by the settings that really ran, if the currents hold still between the two samples. From the period after that of the first voltage, every good sample is reported.
 - **Faults.** Once the latch is set, the switches stay off until `clear_fault` and then `start`. `start`, `clear_fault`, `read_currents` and `set_voltage` succeed only if they've seen the latch clear. If one sees it set, or one of the last two finds the timer in the wrong period, it disables the switches and leaves the driver in a fault, which only `clear_fault` ends. Calls then fail with the `Problem` that was found.
-- **The limit.** A driver with a limit never returns a current above it. It sets the latch and faults instead. It does that only if a wire's true current was over the limit, in a period when the switches followed the timer throughout. As for readings, that's if the currents hold still between the samples, and also if the converter clips only at the ends of its range. That a clipped sample does trip it is only tested.
+- **The limit.** A driver with a limit never returns a current above it. It sets the latch and faults instead. It does that only if a wire's true current was over the limit, in a period when the switches followed the timer throughout. As for readings, that's if the currents hold still between the samples, and also if the converter clips only at the ends of its range.
 - **A healthy driver keeps running.** Once it's started, `read_currents` and `set_voltage` fail, or disable the switches, only for the latch, the limit or the wrong period. The wrong period may be too early as well as too late, as NOTES.md describes.
 - **Starting.** The first voltage may be set at any moment, with a period ending during the call, an interrupt waiting, or both. If each interrupt is then served within its period, only an overcurrent stops the driver.
 - **The work.** The driver's calls can't panic, overflow or hang, and each makes six hardware operations at most. They allocate nothing of their own, which the compiler checks on the `Bridge` in test/firmware.
 
-The rules for readings and faults span several calls, so they're proved on a model of the hardware (model.stet). There the calls come in any order, and before each hardware operation the latch may be set and any number of periods may end. The model has one driver, and assumes that a running driver gets a `read_currents` or a `set_voltage` at least once in 2^32 periods, which is 59 hours at 20 kHz. The watchdog has to cover a longer gap. Nothing proves that a real board, or simulator.stet, behaves as the model does. Noticing an overcurrent is the board's job, so the proofs start from its interrupt.
+The rules for readings, faults, the limit and starting span several calls, so they're proved on a model of the hardware (model.stet). There the calls come in any order, and before each hardware operation the latch may be set and any number of periods may end. The model has one driver, and assumes that a running driver gets a `read_currents` or a `set_voltage` at least once in 2^32 periods, which is 59 hours at 20 kHz. The watchdog has to cover a longer gap. Nothing proves that a real board, or simulator.stet, behaves as the model does. Apart from the limit, noticing an overcurrent is the board's job, so the proofs start from its interrupt.
 
 ## What's only tested
 
 - The time. No proof counts steps. In its place, test/longest_path.stet finds no loop and no call in the driver's x86-64 machine code, and counts the longest path, which covers every input: about 410 instructions for a period's three calls, apart from the hardware's own time. It's skipped on other processors, or without objdump.
 - test/budget.stet times every angle by itself, at 16 amplitudes. A period takes about 30 ns in an optimized build, of the 50,000 ns at 20 kHz. Nothing has run on real hardware.
 - Windows of a sixteenth open at every angle, and where one stays shut, no other shift would have opened two (by trying every shift, for short periods).
+- A clipped sample counts against the limit as the end of the converter's range, also in the third current.
 - The simulated board raises its interrupt whenever its sensor has carried too much, in either direction.
 - The whole driver, on a simulated board that rings and checks every tick: readings while the voltage jumps about and while the motor turns, and an overcurrent or the end of the period cutting in before each hardware operation.
 

@@ -252,6 +252,7 @@ pub fn run_from_first_voltage(
 
   if waiting is some((amplitude, angle)) { serve(edit inverter, amplitude, angle) }
   for (amplitude, angle) in later {
+    // Each interrupt leaves the driver in step with the timer, as the first voltage did.
     invariant inverter.driver.state == :running and inverter.hardware.unseen_periods == 0
 
     with World = Punctual { operations_left: 0 } { inverter.wait() }
