@@ -63,13 +63,16 @@ fn is_in_budget(
   amplitude: u16,
   angle: u16,
 ) -> Bool {
-  for _ in 0..100 {
+  for attempt in 0..100 {
     started = Clock.monotonic()
     for _ in 0..4 {
       checksum += run_period(edit driver, edit registers, amplitude, angle)
     }
 
     if (Clock.monotonic() - started).float_seconds() * 1e9 <= 4.0 * budget_ns { return true }
+
+    // A shared machine can be slow for tens of milliseconds, so the tries spread over a second.
+    _ = Timer.sleep(200us * attempt)
   }
 
   false
