@@ -38,11 +38,15 @@ pub spec fn Widths.of(self, wire: Wire) -> Int {
   if wire == @sector.middle { @middle } else { @shortest }
 }
 
+pub fn Widths.is_in_order(self, timing: Timing) -> Bool {
+  @shortest <= @middle <= @longest <= timing.span()
+}
+
 // Whether the lengths are in order, and the time with all wires high is the time with all low, to
 // within a tick.
-pub fn Widths.is_balanced(self, timing: Timing) -> Bool {
+pub spec fn Widths.is_balanced(self, timing: Timing) -> Bool {
   span = timing.span()
-  @shortest <= @middle <= @longest <= span and span - 1 <= @longest + @shortest <= span
+  @is_in_order(timing) and span - 1 <= @longest + @shortest <= span
 }
 
 // The motor only feels the differences between its wires.

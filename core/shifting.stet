@@ -25,6 +25,10 @@ pub spec fn Pulse.fits(self, timing: Timing, width: Int) -> Bool {
   @fall - @rise == width and @fall <= timing.span()
 }
 
+spec fn Pulse.is_centered(self, timing: Timing) -> Bool {
+  @rise <= timing.span() - @fall <= @rise + 1
+}
+
 // Whether only the longest pulse is high for a whole window before the middle one rises.
 pub fn Pulses.has_first_window(self, timing: Timing) -> Bool {
   @longest.rise + timing.window() <= @middle.rise
@@ -37,18 +41,36 @@ pub fn Pulses.has_second_window(self, timing: Timing) -> Bool {
     and @middle.rise + timing.window() <= min(@shortest.rise, min(@longest.fall, @middle.fall))
 }
 
+// Whether both windows can be opened. The middle wire has to be low through the first and high
+// through the second, while the longest is high and the shortest is low through both.
+pub spec fn has_room(timing: Timing, widths: Widths) -> Bool {
+  span = timing.span()
+  min(widths.middle, span - widths.middle) >= timing.window()
+    and min(widths.longest, span - widths.shortest) >= 2 * timing.window()
+}
+
 pub fn place(timing: Timing, widths: Widths) -> Pulses {
-  require widths.is_balanced(timing)
+  require widths.is_in_order(timing)
 
   // Each pulse keeps its length, and stays inside the span.
   claim result.longest.fits(timing, widths.longest)
   claim result.middle.fits(timing, widths.middle)
   claim result.shortest.fits(timing, widths.shortest)
 
-  // The middle wire has to be low through the first window and high through the second. That's all
-  // that can keep either shut, and it can't shut both.
-  claim result.has_first_window(timing) == (timing.span() - widths.middle >= timing.window())
-  claim result.has_second_window(timing) == (widths.middle >= timing.window())
+  // Both windows open if there's room, and otherwise nothing moves.
+  claim (result.has_first_window(timing) and result.has_second_window(timing))
+    == has_room(timing, widths)
+  claim if not has_room(timing, widths) {
+    result.longest.is_centered(timing)
+      and result.middle.is_centered(timing)
+      and result.shortest.is_centered(timing)
+  }
+
+  // With the modulation's own lengths, only the middle one can keep a window shut, and never both.
+  claim if widths.is_balanced(timing) {
+    result.has_first_window(timing) == (timing.span() - widths.middle >= timing.window())
+      and result.has_second_window(timing) == (widths.middle >= timing.window())
+  }
 
   span = timing.span()
   window = timing.window()
@@ -56,8 +78,9 @@ pub fn place(timing: Timing, widths: Widths) -> Pulses {
   var second = (span - widths.middle) >> 1
   var third = (span - widths.shortest) >> 1
 
-  // Otherwise just one window is possible, and centered pulses already leave it open.
-  if window <= widths.middle <= span - window {
+  if window <= widths.middle <= span - window
+      and widths.longest >= 2 * window
+      and widths.shortest <= span - 2 * window {
     second = max(second, window)
     first = min(first, second - window)
     third = max(third, second + window)

@@ -28,6 +28,13 @@ test "nothing moves when no shift would open both windows" {
   expect placed(92, 9, 8) == [(4, 96), (45, 54), (46, 54)]
 }
 
+test "nothing moves when the longest pulse, or the gap around the shortest, is under two windows" {
+  expect placed(20, 20, 20) == [(30, 50), (40, 60), (50, 70)]
+  expect placed(19, 19, 19) == [(40, 59), (40, 59), (40, 59)]
+  expect placed(80, 80, 80) == [(0, 80), (10, 90), (20, 100)]
+  expect placed(81, 81, 81) == [(9, 90), (9, 90), (9, 90)]
+}
+
 // The plain version looks at each tick. It returns how many different wires the sensor sees for a
 // whole window, if the pulses have these rises.
 fn wires_seen(timing: Timing, widths: [Int; 3], rises: [Int; 3]) -> Int {
