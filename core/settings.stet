@@ -2,8 +2,9 @@
 
 must not panic
 
+import ./correction { Corrected, Corrections, correct, wanted_width }
 import ./modulation { Amplitude, Angle, Sector, Wire, is_voltage, modulate }
-import ./shifting { Pulse, place }
+import ./shifting { Pulse, has_room, place }
 import ./timing { Timing }
 
 // The ticks at which one wire's two switches move. The low switch is on at the start of the period.
@@ -55,8 +56,8 @@ pub spec fn Settings.delivers(self, timing: Timing, amplitude: Amplitude, angle:
     and is_voltage(c - a, timing, amplitude, angle, :c, :a)
 }
 
-// The sector says which wire each sample is of.
-pub data Plan { settings: Settings, sector: Sector }
+// The sector says which wire each sample is of. A plan is cut if a corrected pulse didn't fit.
+pub data Plan { settings: Settings, sector: Sector, is_cut: Bool }
 
 // Whether a sample is a good one: from a settling time before its trigger until it's done, the
 // longest wire is high, the shortest is low, and the middle one is as given.
@@ -78,21 +79,36 @@ pub spec fn Plan.is_sound(self, timing: Timing) -> Bool {
 }
 
 // Works out one period's settings. It touches no hardware.
-pub fn plan(timing: Timing, amplitude: Amplitude, angle: Angle) -> Plan {
+pub fn plan(
+  timing: Timing,
+  amplitude: Amplitude,
+  angle: Angle,
+  corrections: Corrections? = none,
+) -> Plan {
   spec asked = modulate(timing, amplitude, angle)
+  spec corrected = correct(timing, asked, corrections)
 
   claim result.settings.is_safe(timing)
-  claim result.settings.delivers(timing, amplitude, angle)
+  claim if corrections is none { result.settings.delivers(timing, amplitude, angle) }
 
-  // However the pulses were shifted, each wire has the length that the modulation asked for.
-  claim result.settings.leg(asked.sector.longest).has_width(timing, asked.longest)
-  claim result.settings.leg(asked.sector.middle).has_width(timing, asked.middle)
-  claim result.settings.leg(asked.sector.shortest).has_width(timing, asked.shortest)
+  // However the pulses were shifted, each wire has the length that the modulation asked for, with
+  // as much of its correction as fits.
+  claim every wire: Wire {
+    wanted = wanted_width(asked, corrections, wire)
+    result.settings.leg(wire).has_width(timing, max(0, min(wanted, timing.span())))
+  }
+
+  claim result.is_cut == any wire: Wire {
+    not result.settings.leg(wire).has_width(timing, wanted_width(asked, corrections, wire))
+  }
 
   // The converter is triggered only where its sample is good, and wherever the pulses have room.
   claim result.is_sound(timing)
-  claim (result.settings.triggers[0] is none) == (timing.span() - asked.middle < timing.window())
-  claim (result.settings.triggers[1] is none) == (asked.middle < timing.window())
+  claim (result.settings.triggers is [some(_), some(_)]) == has_room(timing, corrected.widths)
+  claim if corrections is none {
+    (result.settings.triggers[0] is none) == (timing.span() - asked.middle < timing.window())
+      and (result.settings.triggers[1] is none) == (asked.middle < timing.window())
+  }
 
   // The third current is only right if the others hardly change between the two samples.
   claim if result.settings.triggers is [some(first), some(second)] {
@@ -103,7 +119,7 @@ pub fn plan(timing: Timing, amplitude: Amplitude, angle: Angle) -> Plan {
   claim terminates
   claim never allocates
 
-  widths = modulate(timing, amplitude, angle)
+  Corrected { widths, is_cut } = correct(timing, modulate(timing, amplitude, angle), corrections)
   pulses = place(timing, widths)
   sector = widths.sector
 
@@ -119,7 +135,7 @@ pub fn plan(timing: Timing, amplitude: Amplitude, angle: Angle) -> Plan {
     triggers[1] = u16(edge + timing.dead_time + timing.settle_time)
   }
 
-  Plan { settings: Settings { period: u16(timing.period), legs, triggers }, sector }
+  Plan { settings: Settings { period: u16(timing.period), legs, triggers }, sector, is_cut }
 }
 
 fn leg_for(timing: Timing, pulse: Pulse) -> Leg {

@@ -69,3 +69,11 @@ test "a window of a sixteenth is open in a span of any length" {
     }
   }
 }
+
+test "corrections can shut either window, or both" {
+  timing = Timing(period: 1000, dead_time: 20, settle_time: 30, sample_time: 10)
+  expect plan(timing, 65_535, each(u16(0), 32_768)).settings.triggers is [some(_), some(_)]
+  expect plan(timing, 65_535, 0, [20, -20, -20]).settings.triggers is [some(_), none]
+  expect plan(timing, 65_535, 32_768, [-20, 20, 20]).settings.triggers is [none, some(_)]
+  expect plan(Timing(260, 20, 30, 10), 0, 0, [1, 1, 1]).settings.triggers is [none, none]
+}
