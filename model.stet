@@ -4,7 +4,7 @@
 
 import ./core/settings { Plan }
 import ./monoshunt {
-  Amplitude, Angle, Bridge, Codes, CurrentLimit, Currents, Driver, Reading, Sensor, Settings,
+  Amplitude, Angle, Band, Bridge, Codes, CurrentLimit, Currents, Driver, Reading, Sensor, Settings,
   Timing,
 }
 import ./proved { clips_truly, could_give, is_true_of }
@@ -150,8 +150,9 @@ pub fn Inverter.new(
   sensor: Sensor,
   period_number: u32,
   limit: CurrentLimit? = none,
+  band: Band? = none,
 ) -> Inverter {
-  Inverter { driver: Driver(timing, sensor, limit), hardware: Hardware { period_number } }
+  Inverter { driver: Driver(timing, sensor, limit, band), hardware: Hardware { period_number } }
 }
 
 pub fn Inverter.wait(edit self) { @hardware.let_time_pass() }
@@ -174,8 +175,13 @@ pub fn Inverter.clear_fault(edit self) {
   with Bridge = edit @hardware { @driver.clear_fault() }
 }
 
-pub fn Inverter.set_voltage(edit self, amplitude: Amplitude, angle: Angle) {
-  with Bridge = edit @hardware { @driver.set_voltage(amplitude, angle) }
+pub fn Inverter.set_voltage(
+  edit self,
+  amplitude: Amplitude,
+  angle: Angle,
+  expected: Currents? = none,
+) {
+  with Bridge = edit @hardware { @driver.set_voltage(amplitude, angle, expected) }
 }
 
 pub fn Inverter.read_currents(edit self) -> Reading {
@@ -224,11 +230,14 @@ Punctual is World {
   fn codes(self) -> Codes { World.codes() }
 }
 
+// A voltage, and the currents that are expected with it.
+pub type Request = (Amplitude, Angle, Currents?)
+
 // The interrupt's handler, which is done before its period ends.
-fn serve(edit inverter: Inverter, amplitude: Amplitude, angle: Angle) {
+fn serve(edit inverter: Inverter, request: Request) {
   with World = Punctual { operations_left: none } {
     _ = inverter.read_currents()
-    inverter.set_voltage(amplitude, angle)
+    inverter.set_voltage(request.0, request.1, request.2)
   }
 }
 
@@ -237,9 +246,9 @@ fn serve(edit inverter: Inverter, amplitude: Amplitude, angle: Angle) {
 pub fn run_from_first_voltage(
   edit inverter: Inverter,
   period_ends_at: u8?,
-  first: (Amplitude, Angle),
-  waiting: (Amplitude, Angle)?,
-  later: [(Amplitude, Angle)],
+  first: Request,
+  waiting: Request?,
+  later: [Request],
 ) {
   require inverter.driver.state == :starting
 
@@ -247,15 +256,15 @@ pub fn run_from_first_voltage(
   claim if succeeds { inverter.driver.state == :running } else { inverter.hardware.is_latched }
 
   with World = Punctual { operations_left: period_ends_at } {
-    inverter.set_voltage(first.0, first.1)
+    inverter.set_voltage(first.0, first.1, first.2)
   }
 
-  if waiting is some((amplitude, angle)) { serve(edit inverter, amplitude, angle) }
-  for (amplitude, angle) in later {
+  if waiting is some(request) { serve(edit inverter, request) }
+  for request in later {
     // Each interrupt leaves the driver in step with the timer, as the first voltage did.
     invariant inverter.driver.state == :running and inverter.hardware.unseen_periods == 0
 
     with World = Punctual { operations_left: 0 } { inverter.wait() }
-    serve(edit inverter, amplitude, angle)
+    serve(edit inverter, request)
   }
 }

@@ -6,6 +6,8 @@ pub module
 must not panic
 must terminate
 
+import ./core/compensation
+import ./core/correction { Corrections }
 import ./core/currents
 import ./core/modulation
 import ./core/settings { Plan }
@@ -25,6 +27,7 @@ pub type Codes = currents.Codes
 pub type Currents = currents.Currents
 pub type Reading = currents.Reading
 pub type CurrentLimit = currents.CurrentLimit
+pub type Band = compensation.Band
 
 // The hardware: a timer that runs freely, six switches, a converter, and a latch. The switches
 // follow the timer only while they're enabled and the latch is clear. Otherwise all six are off. A
@@ -122,6 +125,7 @@ pub unique type Driver {
   internal readonly timing: Timing,
   internal readonly sensor: Sensor,
   internal readonly limit_microamps: CurrentLimit?,
+  internal readonly band_microamps: Band?,
 
   // These mirror the timer, which has one plan waiting while it runs another. Samples arrive two
   // periods after their plan was made, and only that plan says which wires they're of. None is
@@ -196,15 +200,24 @@ pub unique type Driver {
 
   // What's claimed of each call is about what the driver was made with.
   claim every method {
-    @timing == old @timing and @sensor == old @sensor and @limit_microamps == old @limit_microamps
+    @timing == old @timing
+      and @sensor == old @sensor
+      and @limit_microamps == old @limit_microamps
+      and @band_microamps == old @band_microamps
   }
 
-// Without a limit, only the board's interrupt notices an overcurrent.
-pub fn Driver.new(timing: Timing, sensor: Sensor, limit_microamps: CurrentLimit? = none) -> Driver {
+// Without a limit, only the board's interrupt notices an overcurrent. Without a band, the voltage
+// that the dead time takes isn't made up.
+pub fn Driver.new(
+  timing: Timing,
+  sensor: Sensor,
+  limit_microamps: CurrentLimit? = none,
+  band_microamps: Band? = none,
+) -> Driver {
   claim result.timing == timing and result.sensor == sensor and result.state == :stopped
-  claim result.limit_microamps == limit_microamps
+  claim result.limit_microamps == limit_microamps and result.band_microamps == band_microamps
 
-  Driver { timing, sensor, limit_microamps }
+  Driver { timing, sensor, limit_microamps, band_microamps }
 }
 
 // Returns the amplitude that gives this peak voltage between two wires, or none if the supply can't
@@ -348,7 +361,12 @@ pub fn Driver.read_currents(edit self) -> Reading fails Problem uses Bridge {
 // Sets the voltage from the next period on. It faults unless it's done within the same period as
 // the `read_currents` before it. The first one after a start may come at any moment, and one period
 // may end during it. It counts as made in the period that it ends in, where another may replace it.
-pub fn Driver.set_voltage(edit self, amplitude: Amplitude, angle: Angle) fails Problem uses Bridge {
+//
+// A driver with a band corrects the pulses for the expected currents.
+pub fn Driver.set_voltage(edit self, amplitude: Amplitude, angle: Angle, expected: Currents? = none)
+    fails Problem uses Bridge {
+  spec planned = settings.plan(old @timing, amplitude, angle, (old self).corrections(expected))
+
   // Nothing stops a healthy driver, and one that's starting does enable the switches.
   claim fails
     == (not (old @state).is_started()
@@ -366,11 +384,11 @@ pub fn Driver.set_voltage(edit self, amplitude: Amplitude, angle: Angle) fails P
   claim if succeeds and old @state == :starting { Bridge.enable called }
   claim if fails and (old @state).is_started() { @state is :faulted(_) }
 
+  claim before Bridge.load(sent) { sent == planned.settings }
   claim before Bridge.load(sent) {
-    sent == settings.plan(old @timing, amplitude, angle).settings
+    if old @band_microamps is none { sent.delivers(old @timing, amplitude, angle) }
   }
 
-  claim before Bridge.load(sent) { sent.delivers(old @timing, amplitude, angle) }
   claim if succeeds { Bridge.load called and @state == :running }
   claim before Bridge.enable() { Bridge.load called }
 
@@ -391,14 +409,12 @@ pub fn Driver.set_voltage(edit self, amplitude: Amplitude, angle: Angle) fails P
   }
 
   // As in the timer, the new plan waits, and the one that's running stays.
-  claim if succeeds {
-    @loaded == settings.plan(@timing, amplitude, angle) and @active == old @active
-  }
+  claim if succeeds { @loaded == planned and @active == old @active }
 
   @check_started()
   is_first = @state == :starting
   if is_first { @period_number = Bridge.period_number() }
-  plan = settings.plan(@timing, amplitude, angle)
+  plan = settings.plan(@timing, amplitude, angle, @corrections(expected))
   Bridge.load(plan.settings)
   @loaded = plan
   if is_first {
@@ -413,6 +429,10 @@ pub fn Driver.set_voltage(edit self, amplitude: Amplitude, angle: Angle) fails P
   // one. So its samples are passed over, as if they weren't.
   if is_first and ended_in == @period_number +% 1 { @period_number = ended_in }
   @check_period(ended_in)
+}
+
+fn Driver.corrections(self, expected: Currents?) -> Corrections? {
+  compensation.corrections(@timing, try @band_microamps, try expected)
 }
 
 fn Driver.check_started(self) fails Problem {

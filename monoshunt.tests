@@ -639,3 +639,108 @@ test "two periods that end during the first set_voltage are a missed period" {
   with Bridge = edit bridge { expect rig.driver.set_voltage(0, 0) fails :missed_deadline }
   for _ in 0..2 { expect not run_to_period_end(edit bridge.board) }
 }
+
+// README.md's driver and board, with a band. It has been started.
+fn banded_rig(motor: Motor = held_motor, band: Band? = 200_000, period: Int = 1000) -> Rig {
+  timing = Timing(period, dead_time: 20, settle_time: 30, sample_time: 10)
+  var rig = Rig {
+    driver: Driver(timing, test_sensor, limit_microamps: 12_000_000, band_microamps: band),
+    board: Board(Hardware { timing, sensor: test_sensor, ticks_per_second: 20e6 }, motor),
+  }
+
+  rig.start()
+  rig
+}
+
+// Waits for the next period, and reads the one that has ended.
+fn Rig.next_reading(edit self) -> Reading {
+  _ = @finish_period()
+  expect @board.spoiled_samples == 0
+  with Bridge = edit @board { @driver.read_currents() }
+}
+
+// The lengths of the pulses that the switches will make in the next period, before their pauses.
+fn Rig.next_lengths(self) -> [Int; 3] {
+  var board = copy @board, lengths = [-Int(@driver.timing.dead_time); 3]
+  _ = run_to_period_end(edit board)
+  for _ in 0..@driver.timing.period {
+    board.run_tick()
+    for wire, side in board.switches() { lengths[wire] += Int(side != :low) }
+  }
+
+  lengths
+}
+
+// Sets a voltage, and returns its pulses' lengths.
+fn Rig.lengths_for(
+  edit self,
+  amplitude: Amplitude,
+  expected: Currents? = none,
+  angle: Angle = 0,
+) -> [Int; 3] {
+  with Bridge = edit @board { @driver.set_voltage(amplitude, angle, expected) }
+  @next_lengths()
+}
+
+// Whether the mean currents of the period that's starting are within 0.05 A of these.
+fn Rig.has_mean_currents(self, amps: [F64; 3]) -> Bool {
+  var board = copy @board, means = [0.0; 3]
+  period = @driver.timing.period
+  for _ in 0..period {
+    board.run_tick()
+    for wire in 0..3 { means[wire] += board.motor.amps[wire] / F64(period) }
+  }
+
+  [0, 1, 2].all(wire => (means[wire] - amps[wire]).abs() <= 0.05)
+}
+
+test "with the currents expected, even 5 V drives a held rotor as it should" {
+  var rig = banded_rig(Motor { is_jammed: true })
+  amplitude = try rig.driver.amplitude_for(5000, 325_000)
+  expected = Currents { a: 720_000, b: -360_000, c: -360_000 }
+  for _ in 0..600 {
+    _ = rig.next_reading()
+    expect rig.lengths_for(amplitude, expected) == [516, 463, 463]
+  }
+
+  expect rig.has_mean_currents([0.72, -0.36, -0.36])
+}
+
+test "a correction rounds toward zero, is one dead time at most, and needs a band" {
+  (expected, lengths) = each(
+    (Currents { a: 199_999, b: -9999, c: -190_000 }, [509, 490, 471]),
+    (Currents { a: Int.max_value(), b: Int.min_value(), c: 0 }, [510, 470, 490]),
+  )
+  var rig = banded_rig(), plain = banded_rig(band: none)
+  expect rig.lengths_for(0, expected) == lengths
+  expect plain.lengths_for(0, expected) == [490, 490, 490]
+
+  // Expected currents are never reported, and never trip the limit.
+  expect rig.next_reading() == :unmeasured
+  expect rig.next_reading() == no_current
+}
+
+test "a band has to be from 1 to 1,000,000,000 microamps" {
+  (bad, good) = each((0, 1), (1_000_000_001, 1_000_000_000))
+  sim.allow_panics(1)
+  expect tasks.isolated(() => Driver(test_timing(), test_sensor, band_microamps: bad).state) fails _
+  expect Band.of(bad) is none
+  expect Driver(test_timing(), test_sensor, band_microamps: good).state == :stopped
+}
+
+test "in a span of just four windows, a correction can shut both, and that's no fault" {
+  var rig = banded_rig(period: 260)
+  for _ in 0..2 { _ = rig.cycle(0, 0) }
+  rig.board.motor.amps = [1.0, -0.5, -0.5]
+  held = Currents { a: 1_000_000, b: -500_000, c: -500_000 }
+  expect rig.lengths_for(0, held) == [140, 100, 100]
+  _ = rig.next_reading()
+  expect rig.next_reading() == :all_three(held)
+
+  for (microamps, length) in [(-1_000_000, 100), (1_000_000, 140)] {
+    expect rig.lengths_for(0, Currents { a: microamps, b: microamps, c: microamps }) == [length; 3]
+    expect (try rig.driver.loaded).settings.triggers is [none, none]
+    _ = rig.next_reading()
+    expect rig.next_reading() == :unmeasured
+  }
+}

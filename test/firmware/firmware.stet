@@ -4,7 +4,7 @@
 
 must terminate
 
-import monoshunt { Amplitude, Angle, Bridge, Codes, Driver, Problem, Reading, Settings }
+import monoshunt { Amplitude, Angle, Bridge, Codes, Currents, Driver, Problem, Reading, Settings }
 
 type Registers {
   settings: Settings,
@@ -47,10 +47,12 @@ export fn Firmware.read_currents(edit self) {
   with Bridge = edit @registers { @reading = @driver.read_currents() } catch e { @problem = e }
 }
 
-export fn Firmware.set_voltage(edit self, amplitude: Amplitude, angle: Angle) {
+export fn Firmware.set_voltage(edit self, amplitude: Amplitude, angle: Angle, expected: Currents?) {
   claim never allocates
 
-  with Bridge = edit @registers { @driver.set_voltage(amplitude, angle) } catch e { @problem = e }
+  with Bridge = edit @registers { @driver.set_voltage(amplitude, angle, expected) } catch e {
+    @problem = e
+  }
 }
 
 export fn Firmware.start(edit self) {
