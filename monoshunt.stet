@@ -173,7 +173,7 @@ pub unique type Driver {
       problem == :missed_deadline or is_latch_known_set()
     }
   }
-  claim every pub method except [amplitude_for, stop] {  // Those two can't fail.
+  claim every pub method except [amplitude_for, stop, was_cut] {  // Those can't fail.
     (fails Problem.overcurrent) == (fails and @state == :faulted(:overcurrent))
       and (fails Problem.missed_deadline) == (fails and @state == :faulted(:missed_deadline))
   }
@@ -429,6 +429,14 @@ pub fn Driver.set_voltage(edit self, amplitude: Amplitude, angle: Angle, expecte
   // one. So its samples are passed over, as if they weren't.
   if is_first and ended_in == @period_number +% 1 { @period_number = ended_in }
   @check_period(ended_in)
+}
+
+// Whether a pulse of the latest voltage had no room for all of its correction, so that the motor
+// may not get that voltage. It's false unless the driver is running.
+pub fn Driver.was_cut(self) -> Bool {
+  claim result == (@state == :running and @loaded is some(latest) and latest.is_cut)
+
+  @loaded is some(plan) and plan.is_cut
 }
 
 fn Driver.corrections(self, expected: Currents?) -> Corrections? {

@@ -744,3 +744,24 @@ test "in a span of just four windows, a correction can shut both, and that's no 
     expect rig.next_reading() == :unmeasured
   }
 }
+
+test "near full voltage a pulse is cut to the span, and the driver says so" {
+  var rig = banded_rig()
+  driving = Currents { a: 2_000_000, b: 0, c: -2_000_000 }
+  braking = Currents { a: -2_000_000, b: 0, c: 2_000_000 }
+  expect rig.lengths_for(62_860, driving, angle: 5461) == [980, 490, 0]
+  expect not rig.driver.was_cut()
+  expect rig.lengths_for(63_000, driving, angle: 5461) == [980, 490, 0]
+  expect rig.driver.was_cut()
+  _ = rig.next_reading()
+  expect rig.driver.was_cut()
+  if each(true, false) {
+    rig.stop()
+    expect not rig.driver.was_cut()
+    rig.start()
+    expect not rig.driver.was_cut()
+  }
+
+  expect rig.lengths_for(63_000, braking, angle: 5461) == [941, 490, 39]
+  expect not rig.driver.was_cut()
+}

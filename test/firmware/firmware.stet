@@ -32,6 +32,7 @@ pub type Firmware {
   registers: Registers,
   reading: Reading,
   amplitude: Amplitude?,
+  is_cut: Bool,
   problem: Problem?,
 }
 
@@ -53,6 +54,12 @@ export fn Firmware.set_voltage(edit self, amplitude: Amplitude, angle: Angle, ex
   with Bridge = edit @registers { @driver.set_voltage(amplitude, angle, expected) } catch e {
     @problem = e
   }
+}
+
+export fn Firmware.was_cut(edit self) {
+  claim never allocates
+
+  @is_cut = @driver.was_cut()
 }
 
 export fn Firmware.start(edit self) {
