@@ -6,7 +6,7 @@ pub module
 must not panic
 must terminate
 
-import ./core/compensation
+import ./core/compensation { Reports }
 import ./core/correction { Corrections }
 import ./core/currents
 import ./core/modulation
@@ -136,12 +136,21 @@ pub unique type Driver {
   // The period in which the mirror is right. If a call comes in any other, the timer has run a plan
   // that the driver didn't expect.
   internal readonly period_number: u32 = 0,
+
+  // Only a driver with a band keeps these.
+  internal readonly reports: Reports = Reports {},
 }
   // No plan outlives a shutdown, so nothing from before one is reported after it.
   claim @state == :running or (@loaded is none and @active is none)
 
   // So only a driver that has just been given its first voltage runs with no active plan.
   claim if @state == :running { @loaded is not none }
+
+  // A stop or a fault forgets every current, and nothing else but a reading changes one.
+  claim if @active is none { @reports == Reports {} }
+  claim every pub method except [read_currents] {
+    if @state == :running { @reports == old @reports }
+  }
 
   claim every method {
     before Bridge.load(sent) { sent.is_safe(old @timing) }
@@ -327,6 +336,9 @@ pub fn Driver.read_currents(edit self) -> Reading fails Problem uses Bridge {
     }
   }
 
+  // Every reading counts toward the currents that are corrected for, even one that's unmeasured.
+  claim if succeeds and @band_microamps is not none { @reports == (old @reports).updated(result) }
+
   // As in the timer, the plan that was waiting is now running, and repeats unless it's replaced.
   claim if succeeds { @loaded == old @loaded }
   claim if succeeds {
@@ -355,14 +367,17 @@ pub fn Driver.read_currents(edit self) -> Reading fails Problem uses Bridge {
     @fault(:overcurrent)
   }
 
-  currents.reconstruct(@sensor, finished, codes)
+  reading = currents.reconstruct(@sensor, finished, codes)
+  if @band_microamps is not none { @reports = @reports.updated(reading) }
+  reading
 }
 
 // Sets the voltage from the next period on. It faults unless it's done within the same period as
 // the `read_currents` before it. The first one after a start may come at any moment, and one period
 // may end during it. It counts as made in the period that it ends in, where another may replace it.
 //
-// A driver with a band corrects the pulses for the expected currents.
+// A driver with a band corrects the pulses for the expected currents, or else for the last that
+// it reported.
 pub fn Driver.set_voltage(edit self, amplitude: Amplitude, angle: Angle, expected: Currents? = none)
     fails Problem uses Bridge {
   spec planned = settings.plan(old @timing, amplitude, angle, (old self).corrections(expected))
@@ -440,7 +455,7 @@ pub fn Driver.was_cut(self) -> Bool {
 }
 
 fn Driver.corrections(self, expected: Currents?) -> Corrections? {
-  compensation.corrections(@timing, try @band_microamps, try expected)
+  compensation.corrections(@timing, try @band_microamps, expected else @reports.currents())
 }
 
 fn Driver.check_started(self) fails Problem {
@@ -470,5 +485,6 @@ fn Driver.shut_down(edit self, state: State) {
   Bridge.disable()
   @loaded = none
   @active = none
+  @reports = Reports {}
   @state = state
 }

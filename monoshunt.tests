@@ -765,3 +765,84 @@ test "near full voltage a pulse is cut to the span, and the driver says so" {
   expect rig.lengths_for(63_000, braking, angle: 5461) == [941, 490, 39]
   expect not rig.driver.was_cut()
 }
+
+test "with a band, 30 V drives twice the current through a held rotor" {
+  (band, last_lengths, amps): (Band?, [Int; 3], [F64; 3]) = each(
+    (200_000, [550, 430, 430], [4.33, -2.17, -2.17]),
+    (none, [530, 450, 450], [2.17, -1.08, -1.08]),
+  )
+  var rig = banded_rig(Motor { is_jammed: true }, band)
+  amplitude = try rig.driver.amplitude_for(30_000, 325_000)
+  for _ in 0..600 { _ = rig.cycle(amplitude, 0) }
+  expect rig.next_lengths() == last_lengths
+  expect rig.has_mean_currents(amps)
+  expect rig.board.spoiled_samples == 0
+}
+
+// These turn the longest pulse of a low voltage at angle 0 into the shortest.
+const opposing = Reading.all_three(Currents { a: -3_000_000, b: 2_900_000, c: 100_000 })
+
+// A rig that has just reported those currents for the first time.
+fn opposed_rig() -> Rig {
+  var rig = banded_rig()
+  expect rig.lengths_for(1000) == [496, 483, 483]
+  expect rig.next_reading() == :unmeasured
+  rig.board.motor.amps = [-3.0, 2.9, 0.1]
+  expect rig.next_reading() == opposing
+  rig
+}
+
+test "expected currents count for one voltage, and readings follow the pulses' new ranks" {
+  var rig = opposed_rig()
+  expect rig.lengths_for(1000) == [476, 503, 493]
+  expect rig.next_reading() == opposing
+  expect rig.lengths_for(1000, Currents { a: 1_000_000, b: -500_000, c: -500_000 })
+    == [516, 463, 463]
+  for _ in 0..3 {
+    expect rig.next_reading() == opposing
+    expect rig.lengths_for(1000) == [476, 503, 493]
+  }
+}
+
+test "a period with no new voltage repeats the same pulses, whatever has been reported" {
+  expect opposed_rig().next_lengths() == [496, 483, 483]
+}
+
+test "a stop or a fault forgets the reported currents" {
+  var rig = opposed_rig()
+  match each(Problem.all) {
+    :not_started => rig.stop()
+    :overcurrent => {
+      rig.trip()
+      if each(true, false) { expect rig.next_reading() fails :overcurrent }
+      rig.clear_fault()
+    }
+    :missed_deadline => {
+      _ = rig.finish_period()
+      expect rig.next_reading() fails :missed_deadline
+      rig.clear_fault()
+    }
+  }
+
+  rig.start()
+  expect rig.lengths_for(1000) == [496, 483, 483]
+}
+
+test "a current is forgotten after eight readings without it, which opens the window that it shut" {
+  var rig = banded_rig()
+  for _ in 0..2 { _ = rig.cycle(0, 0) }
+  rig.board.motor.amps = [2.0, -1.0, -1.0]
+  held = Reading.all_three(Currents { a: 2_000_000, b: -1_000_000, c: -1_000_000 })
+  for _ in 0..2 {
+    expect rig.next_reading() == held
+    expect rig.lengths_for(65_535) == [934, 45, 45]
+  }
+
+  for count in 1..=8 {
+    expect rig.next_reading() == :only_one(:a, 2_000_000)
+    expect rig.lengths_for(65_535) == if count < 8 { [934, 45, 45] } else { [934, 65, 65] }
+  }
+
+  expect rig.next_reading() == :only_one(:a, 2_000_000)
+  expect rig.next_reading() == held
+}

@@ -6,7 +6,8 @@
 must not panic
 
 import ./correction { Correction, Corrections }
-import ./currents { Currents }
+import ./currents { Currents, Reading }
+import ./modulation { Wire }
 import ./timing { Timing }
 
 // The current from which a whole dead time is made up, in microamps. A smaller one gets its share,
@@ -26,4 +27,40 @@ fn correction_for(timing: Timing, band: Band, microamps: Int) -> Correction {
 
   // Limiting the current first keeps the product small, whatever the caller expects.
   timing.dead_time * microamps.clamp(-band, band) / band
+}
+
+// A correction can shut the very window that would show that its current has changed. So a wire's
+// current is forgotten after this many readings in a row without it.
+const report_lifetime = 8
+
+type ReadingsLeft = Int where 0 <= it <= report_lifetime
+
+// One wire's last reported current, or 0 if there's none.
+pub data Report { microamps: Int = 0, readings_left: ReadingsLeft = 0 }
+
+// The currents to correct for when the caller expects none.
+pub data Reports { wires: [Report; 3] = [Report {}; 3] }
+
+pub fn Reports.currents(self) -> Currents {
+  Currents { a: @wires[0].microamps, b: @wires[1].microamps, c: @wires[2].microamps }
+}
+
+pub fn Reports.updated(self, reading: Reading) -> Reports {
+  [a, b, c] = @wires
+  Reports { wires: [a.updated(reading, :a), b.updated(reading, :b), c.updated(reading, :c)] }
+}
+
+fn Report.updated(self, reading: Reading, wire: Wire) -> Report {
+  match reading {
+    :all_three(found) => Report { microamps: found.of(wire), readings_left: report_lifetime }
+    :only_one(measured, microamps) if measured == wire => Report {
+      microamps,
+      readings_left: report_lifetime,
+    }
+    else => if @readings_left > 1 {
+      Report { ..self, readings_left: @readings_left - 1 }
+    } else {
+      Report {}
+    }
+  }
 }
