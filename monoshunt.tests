@@ -1,3 +1,4 @@
+import math { tau }
 import sim
 import tasks
 import ./simulator { Board, Hardware, Motor }
@@ -845,4 +846,98 @@ test "a current is forgotten after eight readings without it, which opens the wi
 
   expect rig.next_reading() == :only_one(:a, 2_000_000)
   expect rig.next_reading() == held
+}
+
+// The plain version looks through the last eight readings.
+fn last_reported(readings: [Reading], wire: Wire) -> Int {
+  for reading in reverse readings.last_items(8) {
+    if reading is :all_three(found) { return found.of(wire) }
+    if reading is :only_one(measured, microamps) and measured == wire { return microamps }
+  }
+
+  0
+}
+
+// One voltage, set in several periods in a row. The true currents are in the sensor's steps.
+type Stretch {
+  amplitude: Amplitude,
+  angle: Angle,
+  expected: Currents?,
+  a: i8,
+  b: i8,
+  periods: Periods,
+}
+
+type Periods = Int where 1 <= it <= 12
+
+// Compares each period's pulses with the plain rules, and its reading with the true currents.
+fn check_stretches(period: Int, stretches: [Stretch]) -> List<Reading> {
+  var rig = banded_rig(period: period), readings = List<Reading>()
+  for _ in 0..2 { readings.push(rig.cycle(0, 0)) }
+  for Stretch { amplitude, angle, expected, a, b, periods } in stretches {
+    flowing = Currents { a: Int(a) * 10_000, b: Int(b) * 10_000, c: -(Int(a) + b) * 10_000 }
+    var plain = banded_rig(band: none, period: period)
+    asked = plain.lengths_for(amplitude, angle: angle)
+    for wire in Wire.all {
+      rig.board.motor.amps[Int(wire)] = F64(flowing.of(wire)) / 1e6
+    }
+
+    for _ in 0..periods {
+      reading = rig.next_reading()
+      if reading is :all_three(found) { expect found == flowing }
+      if reading is :only_one(wire, microamps) { expect microamps == flowing.of(wire) }
+      readings.push(reading)
+
+      wanted = Wire.all.map(wire => {
+        used = expected?.of(wire) else last_reported(readings, wire)
+
+        // A tick is a twentieth of the dead time, so it takes a twentieth of the band.
+        asked[Int(wire)] + (used / 10_000).clamp(-20, 20)
+      })
+
+      fitted = wanted.map(length => length.clamp(0, period - 20))
+      expect rig.lengths_for(amplitude, expected, angle)[..] == fitted
+      expect rig.driver.was_cut() == (fitted != wanted)
+    }
+  }
+
+  readings
+}
+
+test "the pulses follow the rules, and readings are true, however voltages and currents jump" (
+  stretches: List<Stretch>,
+) {
+  set_time_limit(120s)
+  _ = check_stretches(each(260, 330), stretches)
+}
+
+test "unmeasured readings count toward the eight too" {
+  open = Stretch { amplitude: 0, angle: 0, expected: none, a: 100, b: -50, periods: 4 }
+  inward = Currents { a: 200_000, b: 200_000, c: 200_000 }
+  shut = Stretch { ..open, expected: inward, periods: each(6..=10) }
+  readings = check_stretches(260, [open, shut, open])
+  expect readings[2..].count(reading => reading == :unmeasured) == shut.periods
+}
+
+test "the simulated motor gets the voltage that was asked for, pauses included" {
+  (a, b, c) = each((3, -7, 4), (-3, 7, -4), (3, 4, -7))
+  amps = [F64(a), F64(b), F64(c)]
+  expected = Currents { a: a * 1_000_000, b: b * 1_000_000, c: c * 1_000_000 }
+  amplitude = each(u16(0), 1000, 60_000)
+  angle = u16(each(0..16) * 4096)
+
+  // With no resistance, a current changes by just the voltage that its wire has had.
+  var rig = banded_rig(Motor { ohms: 0.0, henries: 1.0, is_jammed: true })
+  _ = rig.lengths_for(amplitude, expected, angle)
+  _ = rig.finish_period()
+  rig.board.motor.amps = amps
+  _ = rig.finish_period()
+
+  errors = [0, 1, 2].map(wire => {
+    ticks = (rig.board.motor.amps[wire] - amps[wire]) / 325.0 * 20e6
+    turns = F64(angle) / 65_536.0 - F64(wire) / 3.0
+    ticks - 980.0 * F64(amplitude) / 65_536.0 / F64(3).sqrt() * (tau * turns).cos()
+  })
+
+  for wire in 0..3 { expect (errors[wire] - errors[(wire + 1) % 3]).abs() <= 1.25 }
 }
