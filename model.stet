@@ -235,6 +235,17 @@ pub type Request = (Amplitude, Angle, Currents?)
 
 // The interrupt's handler, which is done before its period ends.
 fn serve(edit inverter: Inverter, request: Request) {
+  // It's on time if a period has just started, or if it was waiting when the first voltage was set.
+  spec unseen = old inverter.hardware.unseen_periods
+  spec is_on_time = unseen == 1 or (unseen == 0 and old inverter.driver.active is none)
+  claim if old inverter.driver.state == :running and is_on_time {
+    if succeeds {
+      inverter.driver.state == :running and inverter.hardware.unseen_periods == 0
+    } else {
+      inverter.hardware.is_latched
+    }
+  }
+
   with World = Punctual { operations_left: none } {
     _ = inverter.read_currents()
     inverter.set_voltage(request.0, request.1, request.2)
@@ -259,12 +270,16 @@ pub fn run_from_first_voltage(
     inverter.set_voltage(first.0, first.1, first.2)
   }
 
+  // The steps show that each interrupt is on time. Without them the proof needs a long search.
+  prove inverter.driver.state == :running and inverter.hardware.unseen_periods == 0
+  prove inverter.driver.active is none
   if waiting is some(request) { serve(edit inverter, request) }
   for request in later {
     // Each interrupt leaves the driver in step with the timer, as the first voltage did.
     invariant inverter.driver.state == :running and inverter.hardware.unseen_periods == 0
 
     with World = Punctual { operations_left: 0 } { inverter.wait() }
+    prove inverter.driver.state == :running and inverter.hardware.unseen_periods == 1
     serve(edit inverter, request)
   }
 }

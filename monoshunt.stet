@@ -404,6 +404,27 @@ pub fn Driver.set_voltage(edit self, amplitude: Amplitude, angle: Angle, expecte
     if old @band_microamps is none { sent.delivers(old @timing, amplitude, angle) }
   }
 
+  // With a band, the motor gets that voltage with the pauses too, if its currents flow the way that
+  // the driver took them to.
+  spec used = expected else (old @reports).currents()
+  claim before Bridge.load(sent) {
+    if old @band_microamps is some(band)
+        and not planned.is_cut
+        and compensation.fills_band(used, band) {
+      sent.delivers_with_pauses(old @timing, amplitude, angle, [used.a, used.b, used.c])
+    }
+  }
+
+  // However wrong those currents are, no pulse is over a dead time from the modulation's length.
+  spec asked = modulation.modulate(old @timing, amplitude, angle)
+  claim before Bridge.load(sent) {
+    every wire: Wire {
+      dead_time = old @timing.dead_time
+      width = sent.leg(wire).low_on - sent.leg(wire).low_off - dead_time
+      -dead_time <= width - asked.of(wire) <= dead_time
+    }
+  }
+
   claim if succeeds { Bridge.load called and @state == :running }
   claim before Bridge.enable() { Bridge.load called }
 
@@ -425,6 +446,12 @@ pub fn Driver.set_voltage(edit self, amplitude: Amplitude, angle: Angle, expecte
 
   // As in the timer, the new plan waits, and the one that's running stays.
   claim if succeeds { @loaded == planned and @active == old @active }
+
+  proof {
+    if @band_microamps is some(band) {
+      compensation.pauses_are_made_up(@timing, amplitude, angle, band, used)
+    }
+  }
 
   @check_started()
   is_first = @state == :starting

@@ -7,7 +7,8 @@ must not panic
 
 import ./correction { Correction, Corrections }
 import ./currents { Currents, Reading }
-import ./modulation { Wire }
+import ./modulation { Amplitude, Angle, Wire, modulate }
+import ./settings { plan }
 import ./timing { Timing }
 
 // The current from which a whole dead time is made up, in microamps. A smaller one gets its share,
@@ -15,6 +16,12 @@ import ./timing { Timing }
 pub type Band = Int where 1 <= it <= 1_000_000_000
 
 pub fn corrections(timing: Timing, band: Band, currents: Currents) -> Corrections {
+  // From the band on, a whole dead time is made up.
+  claim every wire: Wire {
+    (currents.of(wire) < band or result[Int(wire)] == timing.dead_time)
+      and (currents.of(wire) > -band or result[Int(wire)] == -timing.dead_time)
+  }
+
   [
     correction_for(timing, band, currents.a),
     correction_for(timing, band, currents.b),
@@ -27,6 +34,36 @@ fn correction_for(timing: Timing, band: Band, microamps: Int) -> Correction {
 
   // Limiting the current first keeps the product small, whatever the caller expects.
   timing.dead_time * microamps.clamp(-band, band) / band
+}
+
+pub spec fn fills_band(currents: Currents, band: Band) -> Bool {
+  every wire: Wire { currents.of(wire) >= band or currents.of(wire) <= -band }
+}
+
+// Currents of at least the band get a whole dead time each, which is just what their pauses undo.
+pub proof fn pauses_are_made_up(
+  timing: Timing,
+  amplitude: Amplitude,
+  angle: Angle,
+  band: Band,
+  currents: Currents,
+) {
+  planned = plan(timing, amplitude, angle, corrections(timing, band, currents))
+
+  claim if fills_band(currents, band) and not planned.is_cut {
+    planned.settings.delivers_with_pauses(timing, amplitude, angle, [
+      currents.a,
+      currents.b,
+      currents.c,
+    ])
+  }
+
+  if fills_band(currents, band) and not planned.is_cut {
+    asked = modulate(timing, amplitude, angle)
+    prove planned.settings.leg(:a).ticks_high(currents.of(:a)) == asked.of(:a)
+    prove planned.settings.leg(:b).ticks_high(currents.of(:b)) == asked.of(:b)
+    prove planned.settings.leg(:c).ticks_high(currents.of(:c)) == asked.of(:c)
+  }
 }
 
 // A correction can shut the very window that would show that its current has changed. So a wire's

@@ -29,6 +29,12 @@ pub spec fn Leg.has_width(self, timing: Timing, width: Int) -> Bool {
     and @high_off - @high_on == max(width - timing.dead_time, 0)
 }
 
+// How long the wire is at the supply's voltage. While both switches are off, a current out of the
+// motor holds it there through the high one's diode, and a current into the motor doesn't.
+pub spec fn Leg.ticks_high(self, microamps: Int) -> Int {
+  if microamps < 0 { @low_on - @low_off } else { @high_off - @high_on }
+}
+
 pub data Settings {
   period: u16,
 
@@ -51,6 +57,23 @@ pub spec fn Settings.delivers(self, timing: Timing, amplitude: Amplitude, angle:
   a = @leg(:a).low_on - @leg(:a).low_off
   b = @leg(:b).low_on - @leg(:b).low_off
   c = @leg(:c).low_on - @leg(:c).low_off
+  is_voltage(a - b, timing, amplitude, angle, :a, :b)
+    and is_voltage(b - c, timing, amplitude, angle, :b, :c)
+    and is_voltage(c - a, timing, amplitude, angle, :c, :a)
+}
+
+// Whether the motor gets the requested voltage, pauses included, if wires a, b and c keep the
+// directions of these currents through the period.
+pub spec fn Settings.delivers_with_pauses(
+  self,
+  timing: Timing,
+  amplitude: Amplitude,
+  angle: Angle,
+  microamps: [Int; 3],
+) -> Bool {
+  a = @leg(:a).ticks_high(microamps[0])
+  b = @leg(:b).ticks_high(microamps[1])
+  c = @leg(:c).ticks_high(microamps[2])
   is_voltage(a - b, timing, amplitude, angle, :a, :b)
     and is_voltage(b - c, timing, amplitude, angle, :b, :c)
     and is_voltage(c - a, timing, amplitude, angle, :c, :a)
