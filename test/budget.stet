@@ -1,6 +1,6 @@
 // Times the driver's work for one period, and fails if it wouldn't leave most of the period free.
 
-import monoshunt { Bridge, Codes, Driver, Sensor, Settings, Timing }
+import monoshunt { Band, Bridge, Codes, Driver, Sensor, Settings, Timing }
 
 // A switching period at 20 kHz is 50 us. The driver may have a twentieth of that, even unoptimized.
 const budget_ns = 2500.0
@@ -78,11 +78,12 @@ fn is_in_budget(
   false
 }
 
-fn main() -> u8 {
+fn is_fast_enough(band: Band?) -> Bool {
   sensor = Sensor { zero_code: 2048, highest_code: 4095, microamps_per_code: 10_000 }
 
   // No codes can reach this limit, so the whole check is timed and never trips.
-  var driver = Driver(Timing(5000, 100, 250, 50), sensor, limit_microamps: 41_000_000)
+  var driver =
+    Driver(Timing(5000, 100, 250, 50), sensor, limit_microamps: 41_000_000, band_microamps: band)
   var registers = Registers {}
   with Bridge = edit registers { driver.start() }
 
@@ -92,7 +93,7 @@ fn main() -> u8 {
     for angle in 0..65_536 {
       if not is_in_budget(edit driver, edit registers, edit checksum, amplitude, u16(angle)) {
         Console.print("amplitude {amplitude} at angle {angle} takes over {budget_ns} ns a period")
-        return 1
+        return false
       }
     }
 
@@ -106,5 +107,14 @@ fn main() -> u8 {
   Console.print(
     "{slowest_ns.to_fixed(1)} ns a period, at the slowest of 16 amplitudes (checksum {checksum})"
   )
-  if slowest_ns <= budget_ns { 0 } else { 1 }
+  slowest_ns <= budget_ns
+}
+
+fn main() -> u8 {
+  Console.print("With no band:")
+  if not is_fast_enough(none) { return 1 }
+
+  // The readings fall on both sides of this band.
+  Console.print("With a band:")
+  if is_fast_enough(10_000_000) { 0 } else { 1 }
 }
