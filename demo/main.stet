@@ -1,7 +1,7 @@
-// Runs a simulated pump up to speed, and then jams it.
+// Runs a simulated pump up to speed, and jams it. Then it shows what a band does for a held rotor.
 
 import math
-import monoshunt { Amplitude, Angle, Bridge, Driver, Reading, Sensor, Timing, Wire }
+import monoshunt { Amplitude, Angle, Band, Bridge, Driver, Reading, Sensor, Timing, Wire }
 import monoshunt/simulator { Board, Hardware, Side }
 
 const periods_per_second = 20_000
@@ -9,12 +9,12 @@ const supply_millivolts = 325_000
 
 type Pump { driver: Driver, board: Board, angle: Angle = 0 }
 
-fn Pump.new() -> Pump {
+fn Pump.new(band: Band? = none) -> Pump {
   // A 20 MHz timer, so a tick is 50 ns.
   timing = Timing(period: 1000, dead_time: 20, settle_time: 60, sample_time: 10)
   sensor = Sensor { zero_code: 2048, highest_code: 4095, microamps_per_code: 10_000 }
   var pump = Pump {
-    driver: Driver(timing, sensor),
+    driver: Driver(timing, sensor, band_microamps: band),
     board: Board(Hardware { timing, sensor, ticks_per_second: 20e6 }),
   }
 
@@ -103,6 +103,28 @@ fn jam(edit pump: Pump) {
   panic("a jam draws enough current to trip")
 }
 
+// Holds the rotor at the starting voltage, and returns the mean currents once they've settled.
+fn held_currents(band: Band?) -> [F64; 3] {
+  var pump = Pump(band), means = [0.0; 3]
+  pump.board.motor.is_jammed = true
+  for _ in 0..600 { _ = pump.run_period(0) }
+  for _ in 0..1000 {
+    pump.board.run_tick()
+    for wire, amps in pump.board.motor.amps { means[wire] += amps / 1000.0 }
+  }
+
+  means
+}
+
+fn compare_bands() {
+  Console.print(
+    "\nWith the rotor held, 30 V should drive 4.33 A through wire a. The pauses take half of"
+  )
+  Console.print("that voltage, unless the driver has a band. The mean currents in a, b and c (A):")
+  Console.print("  no band      {held_currents(none).map(amps => column(amps)).join("")}")
+  Console.print("  band of 0.2 A{held_currents(200_000).map(amps => column(amps)).join("")}")
+}
+
 fn main() {
   var pump = Pump()
   for _ in 0..2 { _ = pump.run_period(0) }
@@ -111,4 +133,5 @@ fn main() {
   draw_period(pump.board)
   speed_up(edit pump)
   jam(edit pump)
+  compare_bands()
 }

@@ -32,3 +32,11 @@ test "on a turning motor, each reading is within the ripple of the true current"
 
   expect pump.board.spoiled_samples == 0
 }
+
+test "a held rotor's currents are shown with a band and without" {
+  var stdout = FakeStdout.new()
+  with Console = edit stdout { compare_bands() }
+  printed = stdout.out.utf8_lossy()
+  expect printed.contains("no band         2.17  -1.08  -1.08\n")
+  expect printed.contains("band of 0.2 A   4.33  -2.17  -2.17\n")
+}
