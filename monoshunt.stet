@@ -380,7 +380,9 @@ pub fn Driver.read_currents(edit self) -> Reading fails Problem uses Bridge {
 // it reported.
 pub fn Driver.set_voltage(edit self, amplitude: Amplitude, angle: Angle, expected: Currents? = none)
     fails Problem uses Bridge {
-  spec planned = settings.plan(old @timing, amplitude, angle, (old self).corrections(expected))
+  spec used = expected else (old @reports).currents()
+  spec added = (old @band_microamps).map(band => compensation.corrections(old @timing, band, used))
+  spec planned = settings.plan(old @timing, amplitude, angle, added)
 
   // Nothing stops a healthy driver, and one that's starting does enable the switches.
   claim fails
@@ -406,7 +408,6 @@ pub fn Driver.set_voltage(edit self, amplitude: Amplitude, angle: Angle, expecte
 
   // With a band, the motor gets that voltage with the pauses too, if its currents flow the way that
   // the driver took them to.
-  spec used = expected else (old @reports).currents()
   claim before Bridge.load(sent) {
     if old @band_microamps is some(band)
         and not planned.is_cut

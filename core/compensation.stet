@@ -16,6 +16,11 @@ import ./timing { Timing }
 pub type Band = Int where 1 <= it <= 1_000_000_000
 
 pub fn corrections(timing: Timing, band: Band, currents: Currents) -> Corrections {
+  claim every wire: Wire {
+    share = timing.dead_time * currents.of(wire) / band
+    result[Int(wire)] == max(-timing.dead_time, min(share, timing.dead_time))
+  }
+
   // From the band on, a whole dead time is made up.
   claim every wire: Wire {
     (currents.of(wire) < band or result[Int(wire)] == timing.dead_time)
@@ -30,8 +35,6 @@ pub fn corrections(timing: Timing, band: Band, currents: Currents) -> Correction
 }
 
 fn correction_for(timing: Timing, band: Band, microamps: Int) -> Correction {
-  claim result == max(-timing.dead_time, min(timing.dead_time * microamps / band, timing.dead_time))
-
   // Limiting the current first keeps the product small, whatever the caller expects.
   timing.dead_time * microamps.clamp(-band, band) / band
 }
