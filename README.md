@@ -1,8 +1,8 @@
 # monoshunt
 
-A driver for a pump's inverter that measures all three motor currents with one sensor in the DC link. It turns a voltage and an angle into timer settings for six switches by space-vector modulation, shifts whole pulses to open two measuring windows, triggers the converter in them, and rebuilds the currents. Its arithmetic is fixed point. An overcurrent latches everything off.
+A driver for a pump's inverter that measures all three motor currents with one sensor in the DC link. It turns a voltage and an angle into timer settings for six switches by space-vector modulation, shifts whole pulses to open two measuring windows, triggers the converter in them, and rebuilds the currents. It can also make up the voltage that the dead time takes. Its arithmetic is fixed point. An overcurrent latches everything off.
 
-    stet run demo/main.stet                # draws the pulses, runs a simulated pump up to speed, and jams it
+    stet run demo/main.stet                # draws the pulses, runs a simulated pump up to speed, jams it, and tries a band
     stet add PATH/TO/THIS pump/monoshunt   # in your own project
 
 ## Using it
@@ -44,21 +44,46 @@ fn main() {
 - **The board must have a watchdog** that turns the switches off if the calls stop. Without one, the timer would go on repeating its last voltage. The simulated board has none.
 - **One driver** runs each board. It can't be copied, and it must be stopped before it's replaced. To change its timing or its sensor, `stop` it and then make another.
 - **Each period,** call `read_currents` and then `set_voltage`. Both have to be done before the period ends. The voltage takes effect in the next period, and its currents are read in the one after.
-- **The first voltage** after `start` may be set there too, or at any other moment, as from start-up code with interrupts masked. One period may end during that call. An interrupt that was waiting is then handled as usual, and reads `:unmeasured`. It too has to be done before its period ends, and it may have begun late. So if you can, have start-up code discard a waiting period interrupt just before `set_voltage`, and unmask straight after.
-- **A reading** has all three currents whenever both windows are open and neither sample is clipped. A window is the dead, settling and sample times together. Up to a sixteenth of the period less its dead time, it opens at every voltage. A longer one can shut near full voltage, and that period then gives one wire's current.
+- **The first voltage** after `start` may be set there too, or at any other moment, as from start-up code with interrupts masked. One period may end during that call. An interrupt that was waiting is then handled as usual, and reads `:unmeasured`. It may have begun late, and if its `set_voltage` ends in the next period, that's a missed period. So if you can, have start-up code discard a waiting period interrupt just before `set_voltage`, and unmask straight after.
+- **A reading** has all three currents whenever both windows are open and neither sample is clipped. A window is the dead, settling and sample times together. Up to a sixteenth of the period less its dead time, it opens at every voltage, if the driver has no band. A longer one can shut near full voltage, and that period then gives one wire's current.
 - **The current limit** is optional. The board's own trip sees only what the sensor carries, which is never the middle wire's current, so that wire can reach twice the board's trip. With a limit, `read_currents` sets the latch and fails with `:overcurrent` if any current in the reading is larger, in either direction. Exactly the limit is allowed.
-- **The limit can't see** the other two wires when a window is shut, or anything before the next reading. Nor can it see currents beyond the converter's range: a clipped sample counts as just the end of that range, so keep the limit below it. The board's trip is still needed.
+- **The limit can't see** the other two wires when a window is shut, any wire when both are, or anything before the next reading. Nor can it see currents beyond the converter's range: a clipped sample counts as just the end of that range, so keep the limit below it. The board's trip is still needed.
 - **Faults** are an overcurrent and a missed period. Either turns all six switches off, and calls fail until you call `clear_fault` and then `start`. `on_overcurrent` needs no driver, so its interrupt may cut into any other call.
+
+## Making up the dead time
+
+During each pause, a wire's voltage follows its current and not the switches. At low voltage that takes most of what was asked for: with the simulated rotor held, 30 V drives 2.17 A in place of 4.33. To make it up, give the driver a *band*, the current from which a whole dead time is made up:
+
+```stet
+var driver = Driver(timing, sensor, limit_microamps: 12_000_000, band_microamps: 200_000)
+
+// In each period, either correct for the currents that the driver last reported:
+driver.set_voltage(amplitude, angle)
+
+// Or for those that your controller expects, in microamps. They count for this voltage alone.
+driver.set_voltage(amplitude, angle, expected: monoshunt.Currents { a: 720_000, b: -360_000, c: -360_000 })
+
+is_saturated = driver.was_cut()
+```
+
+Before shifting, each pulse is lengthened by the dead time times its wire's current over the band, and by one dead time at most. A current out of the motor shortens it.
+
+- **Choose a band** a little above the ripple and noise in a wire's current, so that a current of that size keeps its direction through a period. Keep it below the currents that you need to control, since a smaller one gets only its share. The simulated pump has about 0.1 A of ripple at low voltage, and 0.2 A suits it. A band can be 1 to 1,000,000,000 microamps.
+- **Reported currents** are two periods old and carry ripple, so a small current can stick at zero, or flow at zero voltage. On the held rotor, 5 V drives 0.04 A in place of 0.72, 15 V leaves one wire at zero, and 0 V drives 0.06 A. A wire's current counts as 0 until it's reported, after eight readings in a row without it, and after a stop or a fault.
+- **Expected currents** avoid that, so use them to start a pump at low voltage. They may have any size, needn't add up to zero, are never reported, and never trip the limit. A driver with no band ignores them.
+- **Near full voltage,** a corrected pulse may not fit between 0 and the span, which is the period less a dead time. It's then cut to that end, and the other wires keep their lengths, so the motor doesn't get quite its voltage. `was_cut` says whether that happened to the latest voltage, and is false unless the driver is running.
+- **A correction can shut a window** near full voltage. If the span is under four windows and two dead times, it can shut both even at zero voltage. Such a period reads `:unmeasured`, which isn't a fault, and only the board's trip watches its currents.
 
 ## What's proved
 
-These hold for every timing, voltage and angle, on hardware that does what `Bridge` describes.
+These hold for every timing, voltage, angle, band and expected current, on hardware that does what `Bridge` describes.
 
 - **The pause.** In all settings that the driver loads, a wire's two switches are never on together and have the dead time between them, even from one period into the next.
-- **The voltage.** Between any two wires, the loaded pulses give the requested amplitude and angle to within 1.25 ticks of a true sine wave. That's before the dead time's effect, which isn't compensated for. The sine is the standard library's, rounded to 30 bits: each build compares the tables with it at all 65,536 angles, and the proof goes on from there.
+- **The voltage.** Without a band, the loaded pulses give the requested amplitude and angle between any two wires, to within 1.25 ticks of a true sine wave. That's before the dead time's effect. With a band, the same holds with the pauses included, whenever no pulse is cut, and each current used is at least the band in size and has the direction that its wire's true current keeps through that period. That takes the switches and their diodes to be ideal. The sine is the standard library's, rounded to 30 bits: each build compares the tables with it at all 65,536 angles, and the proof goes on from there.
 - **Millivolts.** `amplitude_for` rounds down by one step in 65,536 at most, and returns none only if the supply is 0 or can't deliver the voltage.
-- **Shifting.** Each wire's pulse has exactly as many ticks after shifting as the modulation gave it.
-- **Windows.** The converter is triggered only where no switch moves from a settling time before the sample until it ends. It's triggered twice, one window apart, unless the middle pulse, or the time left around it, is shorter than a window.
+- **The correction.** Each pulse is corrected and cut as described above, for the expected currents or else the last reported ones, and `was_cut` is true just when one was cut. Whatever the currents, no pulse's length is more than a dead time from what the modulation gave it.
+- **Shifting.** Each wire's pulse has exactly as many ticks after shifting as the modulation and any correction gave it.
+- **Windows.** The converter is triggered only where no switch moves from a settling time before the sample until it ends. It's triggered twice, one window apart, unless the middle pulse, or the span less that pulse, is shorter than a window. With a band, the longest pulse, and the span less the shortest, also have to be two windows each.
 - **Readings.** A current is reported only from samples that had a trigger and weren't clipped, in a period when the switches followed the timer throughout. It's the true current of that wire, going by the settings that really ran, if the currents hold still between the two samples. From the period after that of the first voltage, every good sample is reported.
 - **Faults.** Once the latch is set, the switches stay off until `clear_fault` and then `start`. `start`, `clear_fault`, `read_currents` and `set_voltage` succeed only if they've seen the latch clear. If one sees it set, or one of the last two finds the timer in the wrong period, it disables the switches and leaves the driver in a fault, which only `clear_fault` ends. Calls then fail with the `Problem` that was found.
 - **The limit.** A driver with a limit never returns a current above it. It sets the latch and faults instead. It does that only if a wire's true current was over the limit, in a period when the switches followed the timer throughout. As for readings, that's if the currents hold still between the samples, and also if the converter clips only at the ends of its range.
@@ -70,9 +95,11 @@ The rules for readings, faults, the limit and starting span several calls, so th
 
 ## What's only tested
 
-- The time. No proof counts steps. In its place, test/longest_path.stet finds no loop and no call in the driver's x86-64 machine code, and counts the longest path, which covers every input: about 410 instructions for a period's three calls, apart from the hardware's own time. It's skipped on other processors, or without objdump.
-- test/budget.stet times every angle by itself, at 16 amplitudes. A period takes about 30 ns in an optimized build, of the 50,000 ns at 20 kHz. Nothing has run on real hardware.
-- Windows of a sixteenth open at every angle, and where one stays shut, no other shift would have opened two (by trying every shift, for short periods).
+- The time. No proof counts steps. In its place, test/longest_path.stet finds no loop and no call in the driver's x86-64 machine code, and counts the longest path, which covers every input: about 620 instructions for a period's four calls, of the 800 that they may have, apart from the hardware's own time. It's skipped on other processors, or without objdump.
+- test/budget.stet times every angle by itself, at 16 amplitudes. In an optimized build on a shared machine, a period takes 60 to 130 ns without a band and 130 to 200 ns with one, of the 50,000 ns at 20 kHz. Nothing has run on real hardware.
+- Without a band, windows of a sixteenth open at every angle, and where one stays shut, no other shift would have opened two (by trying every shift, for short periods).
+- When a correction leaves one window open, that one is sampled.
+- The currents that a band drives through the simulated motor, and that its diodes give the voltage that the proof counts.
 - A clipped sample counts against the limit as the end of the converter's range, also in the third current.
 - The simulated board raises its interrupt whenever its sensor has carried too much, in either direction.
 - The whole driver, on a simulated board that rings and checks every tick: readings while the voltage jumps about and while the motor turns, and an overcurrent or the end of the period cutting in before each hardware operation.
@@ -82,3 +109,4 @@ The rules for readings, faults, the limit and starting span several calls, so th
 - A missed period is a fault, on any processor. The driver notices it at its next `read_currents` or `set_voltage`.
 - A `Sensor` panics where it's made, unless its zero is inside its range and its scale isn't 0.
 - A current limit panics where it's given, unless it's positive. For a number from outside, `CurrentLimit.of` tests that.
+- A band panics in the same way, unless it's 1 to 1,000,000,000 microamps. `Band.of` tests that.
