@@ -279,6 +279,8 @@ pub fn run_from_first_voltage(
     invariant inverter.driver.state == :running and inverter.hardware.unseen_periods == 0
 
     with World = Punctual { operations_left: 0 } { inverter.wait() }
+
+    // Exactly one period has ended, so this interrupt is on time too.
     prove inverter.driver.state == :running and inverter.hardware.unseen_periods == 1
     serve(edit inverter, request)
   }

@@ -62,6 +62,7 @@ pub proof fn pauses_are_made_up(
   }
 
   if fills_band(currents, band) and not planned.is_cut {
+    // Each wire is then high for just as long as the modulation asked.
     asked = modulate(timing, amplitude, angle)
     prove planned.settings.leg(:a).ticks_high(currents.of(:a)) == asked.of(:a)
     prove planned.settings.leg(:b).ticks_high(currents.of(:b)) == asked.of(:b)
