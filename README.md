@@ -95,7 +95,7 @@ The rules for readings, faults, the limit and starting span several calls, so th
 
 ## What's only tested
 
-- The time. No proof counts steps. In its place, test/longest_path.stet finds no loop and no call in the driver's x86-64 machine code, and counts the longest path, which covers every input: about 620 instructions for a period's four calls, of the 800 that they may have, apart from the hardware's own time. It's skipped on other processors, or without objdump.
+- The time. No proof counts steps. In its place, test/longest_path.stet finds no loop and no call in the driver's x86-64 machine code, and counts the longest path, which covers every input: about 630 instructions for a period's four calls, of the 800 that they may have, apart from the hardware's own time. It's skipped on other processors, or without objdump.
 - test/budget.stet times every angle by itself, at 16 amplitudes. In an optimized build on a shared machine, a period takes 60 to 130 ns without a band and 130 to 200 ns with one, of the 50,000 ns at 20 kHz. Nothing has run on real hardware.
 - Without a band, windows of a sixteenth open at every angle, and where one stays shut, no other shift would have opened two (by trying every shift, for short periods).
 - When a correction leaves one window open, that one is sampled.
