@@ -42,6 +42,7 @@ pub data Settings {
   legs: [Leg; 3],
 
   // The ticks at which the converter starts its two samples. A window that's too short has none.
+  // A period that measures the sensor's zero has only the first.
   triggers: [u16?; 2],
 }
 
@@ -79,8 +80,19 @@ pub spec fn Settings.delivers_with_pauses(
     and is_voltage(c - a, timing, amplitude, angle, :c, :a)
 }
 
-// The sector says which wire each sample is of. A plan is cut if a corrected pulse didn't fit.
-pub data Plan { settings: Settings, sector: Sector, is_cut: Bool }
+// Whether a sample is a good one of the zero: from a settling time before its trigger until it's
+// done, every wire is low, so the sensor carries nothing.
+pub spec fn Settings.is_idle(self, timing: Timing, trigger: Int) -> Bool {
+  timing.settle_time <= trigger <= timing.period - timing.sample_time and every wire: Wire {
+    every tick in trigger - timing.settle_time..trigger + timing.sample_time {
+      @leg(wire).is_low_on(tick)
+    }
+  }
+}
+
+// The sector says which wire each sample is of, unless the plan is for the sensor's zero. A plan is
+// cut if a corrected pulse didn't fit.
+pub data Plan { settings: Settings, sector: Sector, is_cut: Bool, is_for_zero: Bool = false }
 
 // Whether a sample is a good one: from a settling time before its trigger until it's done, the
 // longest wire is high, the shortest is low, and the middle one is as given.
@@ -96,9 +108,14 @@ pub spec fn Plan.is_steady(self, timing: Timing, trigger: Int, is_middle_high: B
 
 // Whether the switches are safe, and every sample that's triggered is a good one.
 pub spec fn Plan.is_sound(self, timing: Timing) -> Bool {
+  [first, second] = @settings.triggers
   @settings.is_safe(timing)
-    and (if @settings.triggers[0] is some(at) { @is_steady(timing, at, false) } else { true })
-    and (if @settings.triggers[1] is some(at) { @is_steady(timing, at, true) } else { true })
+    and if @is_for_zero {
+      (if first is some(at) { @settings.is_idle(timing, at) } else { true }) and second is none
+    } else {
+      (if first is some(at) { @is_steady(timing, at, false) } else { true })
+        and (if second is some(at) { @is_steady(timing, at, true) } else { true })
+    }
 }
 
 // Works out one period's settings. It touches no hardware.
@@ -126,7 +143,7 @@ pub fn plan(
   }
 
   // The converter is triggered only where its sample is good, and wherever the pulses have room.
-  claim result.is_sound(timing)
+  claim result.is_sound(timing) and not result.is_for_zero
   claim (result.settings.triggers is [some(_), some(_)]) == has_room(timing, corrected.widths)
   claim if corrections is none {
     (result.settings.triggers[0] is none) == (timing.span() - asked.middle < timing.window())
@@ -159,6 +176,25 @@ pub fn plan(
   }
 
   Plan { settings: Settings { period: u16(timing.period), legs, triggers }, sector, is_cut }
+}
+
+// The same pulses, with a sample of the sensor's zero in place of the currents'. Pulses that end
+// too late leave no room for it, and then nothing is sampled.
+pub fn Plan.for_zero(self, timing: Timing) -> Plan {
+  claim result.is_for_zero and result.is_cut == @is_cut
+  claim result.settings.legs == @settings.legs and result.settings.period == @settings.period
+  claim if @settings.is_safe(timing) { result.is_sound(timing) }
+
+  // It runs in an interrupt.
+  claim terminates
+  claim never allocates
+
+  // A shift can make any of the three pulses the last to end.
+  [a, b, c] = @settings.legs
+  settled = Int(max(a.low_on, max(b.low_on, c.low_on))) + timing.settle_time
+  at = timing.period - timing.sample_time
+  trigger: u16? = if settled <= at { u16(at) } else { none }
+  Plan { ..self, settings: Settings { ..@settings, triggers: [trigger, none] }, is_for_zero: true }
 }
 
 fn leg_for(timing: Timing, pulse: Pulse) -> Leg {

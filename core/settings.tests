@@ -77,3 +77,46 @@ test "corrections can shut either window, or both" {
   expect plan(timing, 65_535, 32_768, [-20, 20, 20]).settings.triggers is [none, some(_)]
   expect plan(Timing(260, 20, 30, 10), 0, 0, [1, 1, 1]).settings.triggers is [none, none]
 }
+
+fn pump_timing(period: Int = 1000) -> Timing {
+  Timing(period, dead_time: 20, settle_time: 30, sample_time: 10)
+}
+
+test "the zero is sampled as the period ends, and no edge moves for it" {
+  usual = plan(pump_timing(), each(u16(0), 10_000, 50_000), 5461, each(none, [20, -20, -20]))
+  expect usual.for_zero(pump_timing()).settings
+    == Settings { ..usual.settings, triggers: [990, none] }
+}
+
+test "the zero is sampled only if the last switch to move has a whole settling time" {
+  timing = pump_timing()
+  (added, low_on, trigger): (Corrections, u16, u16?) =
+    each(([0, 0, 0], 960, 990), ([1, 0, 0], 961, none))
+  settings = plan(timing, 55_000, 5461, added).for_zero(timing).settings
+  expect settings.leg(:a).low_on == low_on
+  expect settings.triggers == [trigger, none]
+}
+
+test "a shorter pulse that's shifted to end last can leave the zero no room" {
+  (period, amplitude, angle, last): (Int, u16, u16, Wire) =
+    each((1000, 61_000, 10_922, :b), (260, 0, 0, :c))
+  timing = pump_timing(period)
+  settings = plan(timing, amplitude, angle).for_zero(timing).settings
+  expect Wire.all.filter(wire => settings.leg(wire).low_on > period - 40) == [last]
+  expect settings.triggers == [none, none]
+}
+
+test "the zero has room at every angle up to 55,000, or 52,000 with any corrections" {
+  set_time_limit(120s)
+  timing = pump_timing()
+  (amplitude, added): (u16, Corrections?) = if each(true, false) {
+    (each(u16(0), 30_000, 55_000), none)
+  } else {
+    (52_000, [each(-20, 20), each(-20, 20), each(-20, 20)])
+  }
+
+  for angle in 0..65_536 {
+    expect plan(timing, amplitude, u16(angle), added).for_zero(timing).settings.triggers
+      == [990, none]
+  }
+}
