@@ -57,8 +57,8 @@ spec fn explains(sensor: Sensor, code: u16?, microamps: Int) -> Bool {
 }
 
 pub fn reconstruct(sensor: Sensor, plan: Plan, codes: Codes) -> Reading {
-  spec first_is_good = is_good(sensor, plan, codes, 0)
-  spec second_is_good = is_good(sensor, plan, codes, 1)
+  spec first_is_good = not plan.is_for_zero and is_good(sensor, plan, codes, 0)
+  spec second_is_good = not plan.is_for_zero and is_good(sensor, plan, codes, 1)
 
   // The sensor carries the currents of the wires that are high, and the three add up to nothing.
   claim match result {
@@ -84,6 +84,7 @@ pub fn reconstruct(sensor: Sensor, plan: Plan, codes: Codes) -> Reading {
   claim terminates
   claim never allocates
 
+  if plan.is_for_zero { return :unmeasured }
   sector = plan.sector
   first = sensor.microamps(plan.settings.triggers[0], codes[0])
   second = sensor.microamps(plan.settings.triggers[1], codes[1])
@@ -104,11 +105,13 @@ pub fn reconstruct(sensor: Sensor, plan: Plan, codes: Codes) -> Reading {
 // counts here, or the largest currents of all would go unnoticed.
 pub fn is_over_limit(sensor: Sensor, plan: Plan, codes: Codes, limit: CurrentLimit) -> Bool {
   claim result or reconstruct(sensor, plan, codes).is_within(limit)
+  claim if plan.is_for_zero { not result }
 
   // It runs in an interrupt, in every period.
   claim terminates
   claim never allocates
 
+  if plan.is_for_zero { return false }
   first = sensor.clipped_microamps(plan.settings.triggers[0], codes[0])
   second = sensor.clipped_microamps(plan.settings.triggers[1], codes[1])
   match (first, second) {
@@ -117,6 +120,24 @@ pub fn is_over_limit(sensor: Sensor, plan: Plan, codes: Codes, limit: CurrentLim
     (some(only), none) | (none, some(only)) => only.abs() > limit
     (none, none) => false
   }
+}
+
+// The sensor once a period's samples are in. Only a good sample of its zero changes it.
+pub fn Sensor.updated(self, plan: Plan, codes: Codes) -> Sensor {
+  claim result.highest_code == @highest_code and result.microamps_per_code == @microamps_per_code
+  claim if plan.is_for_zero and is_good(self, plan, codes, 0) {
+    codes[0] == result.zero_code
+  } else {
+    result.zero_code == @zero_code
+  }
+
+  // It runs in an interrupt, in every period.
+  claim terminates
+  claim never allocates
+
+  if not plan.is_for_zero or plan.settings.triggers[0] is none { return self }
+  code = codes[0] else return self
+  if 0 < code < @highest_code { Sensor { ..self, zero_code: code } } else { self }
 }
 
 // Any 16-bit code times any 32-bit scale.

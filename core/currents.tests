@@ -66,3 +66,24 @@ test "with a window shut, the limit applies to the other sample alone" {
   expect is_over_at(65_535, angle, codes, 999_999)
   expect not is_over_at(65_535, angle, codes, 1_000_000)
 }
+
+fn zero_plan(amplitude: u16 = 0) -> Plan {
+  timing = Timing(5000, 100, 250, 50)
+  settings.plan(timing, amplitude, 5461).for_zero(timing)
+}
+
+test "a sample of the zero isn't a current, and is never over the limit" (codes: Codes) {
+  expect reconstruct(sensor_12_bit, zero_plan(), codes) == :unmeasured
+  expect not is_over_limit(sensor_12_bit, zero_plan(), codes, 1)
+}
+
+test "a sample of the zero replaces it, unless it's clipped or missing" {
+  (code, zero_code): (u16?, u16) =
+    each((1, 1), (2068, 2068), (4094, 4094), (0, 2048), (4095, 2048), (65_535, 2048), (none, 2048))
+  expect sensor_12_bit.updated(zero_plan(), [code, 3000]) == Sensor { ..sensor_12_bit, zero_code }
+}
+
+test "neither a current's code nor a stale one becomes the zero" {
+  plan = each(settings.plan(Timing(5000, 100, 250, 50), 0, 0), zero_plan(65_535))
+  expect sensor_12_bit.updated(plan, [2068, 2068]) == sensor_12_bit
+}
