@@ -123,7 +123,7 @@ pub unique type Driver {
 
   // The rest are only visible in this folder, where model.stet's proofs read them.
   internal readonly timing: Timing,
-  internal readonly sensor: Sensor,
+  internal readonly sensor: Sensor,  // Its zero is the last that was measured, if any was.
   internal readonly limit_microamps: CurrentLimit?,
   internal readonly band_microamps: Band?,
 
@@ -182,7 +182,7 @@ pub unique type Driver {
       problem == :missed_deadline or is_latch_known_set()
     }
   }
-  claim every pub method except [amplitude_for, stop, was_cut] {  // Those can't fail.
+  claim every pub method except [amplitude_for, stop, was_cut, zero_code] {  // Those can't fail.
     (fails Problem.overcurrent) == (fails and @state == :faulted(:overcurrent))
       and (fails Problem.missed_deadline) == (fails and @state == :faulted(:missed_deadline))
   }
@@ -207,10 +207,13 @@ pub unique type Driver {
   // No call polls the hardware, so the time that it spends there is bounded.
   claim every method { hardware_operations() <= 6 }
 
-  // What's claimed of each call is about what the driver was made with.
+  // What's claimed of each call is about what the driver was made with. Only its zero may change,
+  // and only at a reading, so that outlasts a stop or a fault.
+  claim every method except [read_currents] { @sensor == old @sensor }
   claim every method {
     @timing == old @timing
-      and @sensor == old @sensor
+      and @sensor.highest_code == old @sensor.highest_code
+      and @sensor.microamps_per_code == old @sensor.microamps_per_code
       and @limit_microamps == old @limit_microamps
       and @band_microamps == old @band_microamps
   }
@@ -288,7 +291,8 @@ spec fn Driver.is_reading_due(self) -> Bool {
 
 // Returns what was measured in the period that has just ended. After the period of its first
 // voltage, a driver has to get exactly one such call in each period, or it faults. A current above
-// its limit is an overcurrent.
+// its limit is an overcurrent. A period that was for the zero is unmeasured, and a good sample from
+// it becomes the zero.
 pub fn Driver.read_currents(edit self) -> Reading fails Problem uses Bridge {
   // No current above the limit is ever returned.
   claim if succeeds and @limit_microamps is some(limit) { result.is_within(limit) }
@@ -301,7 +305,7 @@ pub fn Driver.read_currents(edit self) -> Reading fails Problem uses Bridge {
       and @limit_microamps is some(limit)
       and old @active is some(finished)
       and last Bridge.codes() returned codes
-      and currents.is_over_limit(@sensor, finished, codes, limit))
+      and currents.is_over_limit(old @sensor, finished, codes, limit))
 
   // Nothing stops a healthy driver.
   claim fails
@@ -330,11 +334,14 @@ pub fn Driver.read_currents(edit self) -> Reading fails Problem uses Bridge {
   claim if succeeds {
     if old @state == :running and old @active is some(finished) {
       last Bridge.codes() returned codes
-        and result == currents.reconstruct(@sensor, finished, codes)
+        and result == currents.reconstruct(old @sensor, finished, codes)
+        and @sensor == currents.recalibrate(old @sensor, finished, codes)
     } else {
-      result == :unmeasured
+      result == :unmeasured and @sensor == old @sensor
     }
   }
+
+  claim if fails { @sensor == old @sensor }
 
   // Every reading counts toward the currents that are corrected for, even one that's unmeasured.
   claim if succeeds and @band_microamps is not none { @reports == (old @reports).updated(result) }
@@ -368,6 +375,7 @@ pub fn Driver.read_currents(edit self) -> Reading fails Problem uses Bridge {
   }
 
   reading = currents.reconstruct(@sensor, finished, codes)
+  @sensor = currents.recalibrate(@sensor, finished, codes)
   if @band_microamps is not none { @reports = @reports.updated(reading) }
   reading
 }
@@ -378,11 +386,20 @@ pub fn Driver.read_currents(edit self) -> Reading fails Problem uses Bridge {
 //
 // A driver with a band corrects the pulses for the expected currents, or else for the last that
 // it reported.
-pub fn Driver.set_voltage(edit self, amplitude: Amplitude, angle: Angle, expected: Currents? = none)
-    fails Problem uses Bridge {
+//
+// With `measure_zero`, this voltage's period samples the sensor's zero in place of the currents. If
+// its pulses end too late for that, as they do near full voltage, it samples nothing.
+pub fn Driver.set_voltage(
+  edit self,
+  amplitude: Amplitude,
+  angle: Angle,
+  expected: Currents? = none,
+  measure_zero: Bool = false,
+) fails Problem uses Bridge {
   spec used = expected else (old @reports).currents()
   spec added = (old @band_microamps).map(band => compensation.corrections(old @timing, band, used))
-  spec planned = settings.plan(old @timing, amplitude, angle, added)
+  spec usual = settings.plan(old @timing, amplitude, angle, added)
+  spec planned = if measure_zero { usual.for_zero(old @timing) } else { usual }
 
   // Nothing stops a healthy driver, and one that's starting does enable the switches.
   claim fails
@@ -457,7 +474,8 @@ pub fn Driver.set_voltage(edit self, amplitude: Amplitude, angle: Angle, expecte
   @check_started()
   is_first = @state == :starting
   if is_first { @period_number = Bridge.period_number() }
-  plan = settings.plan(@timing, amplitude, angle, @corrections(expected))
+  var plan = settings.plan(@timing, amplitude, angle, @corrections(expected))
+  if measure_zero { plan = plan.for_zero(@timing) }
   Bridge.load(plan.settings)
   @loaded = plan
   if is_first {
@@ -480,6 +498,13 @@ pub fn Driver.was_cut(self) -> Bool {
   claim result == (@state == :running and @loaded is some(latest) and latest.is_cut)
 
   @loaded is some(plan) and plan.is_cut
+}
+
+// The code that's taken to mean no current. It's the sensor's own until a zero has been measured.
+pub fn Driver.zero_code(self) -> u16 {
+  claim result == @sensor.zero_code
+
+  @sensor.zero_code
 }
 
 fn Driver.corrections(self, expected: Currents?) -> Corrections? {

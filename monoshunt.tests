@@ -941,3 +941,205 @@ test "the simulated motor gets the voltage that was asked for, pauses included" 
 
   for wire in 0..3 { expect (errors[wire] - errors[(wire + 1) % 3]).abs() <= 1.25 }
 }
+
+// The held currents, and what they look like when the zero has drifted up by 20 codes.
+const true_reading = Reading.all_three(Currents { a: 2_000_000, b: -500_000, c: -1_500_000 })
+const drifted_reading = Reading.all_three(Currents { a: 2_200_000, b: -500_000, c: -1_700_000 })
+
+// README.md's driver, on a board whose zero isn't the driver's. It has been started.
+fn drifted_rig(true_zero: u16 = 2068, band: Band? = none, period: Int = 1000) -> Rig {
+  var rig = banded_rig(band: band, period: period)
+  sensor = Sensor { ..test_sensor, zero_code: true_zero }
+  hardware = Hardware { timing: rig.driver.timing, sensor, ticks_per_second: 20e6 }
+  rig.board = Board(hardware, held_motor)
+  rig
+}
+
+fn Rig.drive(
+  edit self,
+  measure_zero: Bool = false,
+  amplitude: Amplitude = 10_000,
+  angle: Angle = 5461,
+) {
+  with Bridge = edit @board {
+    @driver.set_voltage(amplitude, angle, measure_zero: measure_zero)
+  }
+}
+
+// Waits for the next period, reads the one that has ended, and sets a voltage.
+fn Rig.read_and_drive(
+  edit self,
+  measure_zero: Bool = false,
+  amplitude: Amplitude = 10_000,
+) -> Reading {
+  reading = @next_reading()
+  @drive(measure_zero, amplitude)
+  reading
+}
+
+// Sets the first voltage and the second, and holds these currents once the switches are running.
+fn Rig.begin(edit self, measure_zero: Bool = false, amps: [F64; 3] = [2.0, -0.5, -1.5]) {
+  @drive(measure_zero)
+  expect @read_and_drive() == :unmeasured
+  @board.motor.amps = amps
+}
+
+fn Rig.loaded_settings(self) -> Settings { (@driver.loaded else panic("it's running")).settings }
+
+// A rig that has measured its zero while it ran, with each step checked.
+fn zeroed_rig(amplitude: Amplitude = 10_000) -> Rig {
+  var rig = drifted_rig()
+  rig.begin()
+  for _ in 0..3 {
+    expect rig.read_and_drive(amplitude: amplitude) == drifted_reading
+  }
+
+  before = rig.loaded_settings()
+  expect rig.read_and_drive(measure_zero: true, amplitude: amplitude) == drifted_reading
+  expect rig.loaded_settings() == Settings { ..before, triggers: [990, none] }
+  expect rig.read_and_drive(amplitude: amplitude) == drifted_reading
+  expect rig.driver.zero_code() == 2048
+  expect rig.read_and_drive(amplitude: amplitude) == :unmeasured
+  expect rig.driver.zero_code() == 2068
+  rig
+}
+
+test "one period measures the zero, and later readings go by it" {
+  amplitude = each(u16(10_000), 50_000)
+  var rig = zeroed_rig(amplitude)
+  for _ in 0..5 {
+    expect rig.read_and_drive(amplitude: amplitude) == true_reading
+  }
+}
+
+test "the first voltage may ask for the zero, whose sample never trips the limit" {
+  var rig = drifted_rig(true_zero: 3500)
+  rig.begin(measure_zero: true)
+  expect rig.read_and_drive() == :unmeasured
+  expect rig.driver.zero_code() == 3500
+  for _ in 0..3 { expect rig.read_and_drive() == true_reading }
+}
+
+test "the limit goes by the measured zero" {
+  var never_asks = drifted_rig(), asks = drifted_rig()
+  never_asks.begin(amps: [11.9, -5.0, -6.9])
+  expect never_asks.read_and_drive() fails :overcurrent
+
+  asks.begin(measure_zero: true, amps: [11.9, -5.0, -6.9])
+  expect asks.read_and_drive() == :unmeasured
+  for _ in 0..3 {
+    expect asks.read_and_drive()
+      == :all_three(Currents { a: 11_900_000, b: -5_000_000, c: -6_900_000 })
+  }
+
+  // The old zero would take this for 11.9 A.
+  asks.board.motor.amps = [5.0, 7.1, -12.1]
+  expect asks.read_and_drive() fails :overcurrent
+}
+
+// Waits for the next period, and reads the one that has ended as if this were its first code.
+fn Rig.next_reading_of(edit self, code: u16?) -> Reading {
+  _ = @finish_period()
+  with Bridge = edit @board {
+    Bridge.codes.answer_next([code, Bridge.codes()[1]])
+    @driver.read_currents()
+  }
+}
+
+test "a clipped or missing code leaves the zero as it was, and isn't a fault" {
+  (code, zero): (u16?, u16) = each((0, 2048), (4095, 2048), (none, 2048), (1, 1), (4094, 4094))
+  var rig = drifted_rig()
+  rig.begin()
+  for asks in [true, false] { expect rig.read_and_drive(asks) == drifted_reading }
+  expect rig.next_reading_of(code) == :unmeasured
+  expect rig.driver.zero_code() == zero
+  expect rig.driver.state == :running
+}
+
+test "a period with no new voltage measures the zero again" {
+  var rig = drifted_rig()
+  rig.begin()
+  expect rig.read_and_drive(measure_zero: true) == drifted_reading
+  expect rig.next_reading() == drifted_reading
+  for code in [u16(2068), 2070] {
+    expect rig.next_reading_of(code) == :unmeasured
+    expect rig.driver.zero_code() == code
+    rig.drive()
+  }
+
+  expect rig.next_reading() is :all_three(_)
+}
+
+test "a voltage that's replaced takes its request with it" {
+  var rig = drifted_rig()
+  rig.drive(measure_zero: true)
+  rig.begin()
+  for _ in 0..3 { expect rig.read_and_drive() == drifted_reading }
+}
+
+// Ends the run for this reason, and starts another that doesn't ask for the zero.
+fn Rig.restart_after(edit self, problem: Problem) {
+  match problem {
+    :not_started => @stop()
+    :overcurrent => @trip()
+    :missed_deadline => _ = @finish_period()
+  }
+
+  zero = @driver.zero_code()
+  expect @next_reading() fails _
+  if problem != :not_started {
+    expect @driver.state == :faulted(problem)
+    @clear_fault()
+  }
+
+  expect @driver.state == :stopped and @driver.zero_code() == zero
+  @start()
+  @begin()
+}
+
+test "a measured zero outlasts a stop or a fault" {
+  var rig = zeroed_rig()
+  rig.restart_after(each(Problem.all))
+  expect rig.driver.zero_code() == 2068
+  for _ in 0..3 { expect rig.read_and_drive() == true_reading }
+}
+
+test "a stop or a fault drops a request that hasn't been read" {
+  var rig = drifted_rig()
+  rig.begin()
+  _ = rig.read_and_drive(measure_zero: true)
+  if each(true, false) { _ = rig.read_and_drive() }
+  rig.restart_after(each(Problem.all))
+  for _ in 0..3 { expect rig.read_and_drive() == drifted_reading }
+  expect rig.driver.zero_code() == 2048
+}
+
+test "readings that were for the zero count toward the eight" {
+  var rig = drifted_rig(band: 200_000)
+  rig.drive(measure_zero: true, amplitude: 1000, angle: 0)
+  expect rig.cycle(1000, 0) == :unmeasured
+  rig.board.motor.amps = [-3.0, 2.9, 0.1]
+  expect rig.cycle(1000, 0) == :unmeasured
+  expect rig.cycle(1000, 0) == opposing
+  expect rig.next_lengths() == [476, 503, 493]
+
+  // The two voltages before these are still to be read.
+  for count in -1..=8 {
+    expect rig.next_reading() == if count < 1 { opposing } else { :unmeasured }
+    rig.drive(measure_zero: true, amplitude: 1000, angle: 0)
+    expect rig.next_lengths() == if count < 8 { [476, 503, 493] } else { [496, 483, 483] }
+  }
+}
+
+test "near full voltage a request samples nothing, and the zero stays" {
+  (amplitude, zero) = each((u16(55_000), 2068), (55_200, 2048), (60_000, 2048), (65_535, 2048))
+  var rig = drifted_rig()
+  rig.begin()
+  for asks in [true, false] {
+    expect rig.read_and_drive(asks, amplitude) == drifted_reading
+  }
+
+  expect rig.read_and_drive() == :unmeasured
+  expect rig.driver.zero_code() == zero
+  expect rig.read_and_drive() == if zero == 2068 { true_reading } else { drifted_reading }
+}

@@ -123,21 +123,22 @@ pub fn is_over_limit(sensor: Sensor, plan: Plan, codes: Codes, limit: CurrentLim
 }
 
 // The sensor once a period's samples are in. Only a good sample of its zero changes it.
-pub fn Sensor.updated(self, plan: Plan, codes: Codes) -> Sensor {
-  claim result.highest_code == @highest_code and result.microamps_per_code == @microamps_per_code
-  claim if plan.is_for_zero and is_good(self, plan, codes, 0) {
+pub fn recalibrate(sensor: Sensor, plan: Plan, codes: Codes) -> Sensor {
+  claim result.highest_code == sensor.highest_code
+    and result.microamps_per_code == sensor.microamps_per_code
+  claim if plan.is_for_zero and is_good(sensor, plan, codes, 0) {
     codes[0] == result.zero_code
   } else {
-    result.zero_code == @zero_code
+    result.zero_code == sensor.zero_code
   }
 
   // It runs in an interrupt, in every period.
   claim terminates
   claim never allocates
 
-  if not plan.is_for_zero or plan.settings.triggers[0] is none { return self }
-  code = codes[0] else return self
-  if 0 < code < @highest_code { Sensor { ..self, zero_code: code } } else { self }
+  if not plan.is_for_zero or plan.settings.triggers[0] is none { return sensor }
+  code = codes[0] else return sensor
+  if 0 < code < sensor.highest_code { Sensor { ..sensor, zero_code: code } } else { sensor }
 }
 
 // Any 16-bit code times any 32-bit scale.

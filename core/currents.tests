@@ -80,10 +80,11 @@ test "a sample of the zero isn't a current, and is never over the limit" (codes:
 test "a sample of the zero replaces it, unless it's clipped or missing" {
   (code, zero_code): (u16?, u16) =
     each((1, 1), (2068, 2068), (4094, 4094), (0, 2048), (4095, 2048), (65_535, 2048), (none, 2048))
-  expect sensor_12_bit.updated(zero_plan(), [code, 3000]) == Sensor { ..sensor_12_bit, zero_code }
+  expect recalibrate(sensor_12_bit, zero_plan(), [code, 3000])
+    == Sensor { ..sensor_12_bit, zero_code }
 }
 
 test "neither a current's code nor a stale one becomes the zero" {
   plan = each(settings.plan(Timing(5000, 100, 250, 50), 0, 0), zero_plan(65_535))
-  expect sensor_12_bit.updated(plan, [2068, 2068]) == sensor_12_bit
+  expect recalibrate(sensor_12_bit, plan, [2068, 2068]) == sensor_12_bit
 }
