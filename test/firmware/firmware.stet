@@ -33,6 +33,7 @@ pub type Firmware {
   reading: Reading,
   amplitude: Amplitude?,
   is_cut: Bool,
+  zero_code: u16,
   problem: Problem?,
 }
 
@@ -48,10 +49,18 @@ export fn Firmware.read_currents(edit self) {
   with Bridge = edit @registers { @reading = @driver.read_currents() } catch e { @problem = e }
 }
 
-export fn Firmware.set_voltage(edit self, amplitude: Amplitude, angle: Angle, expected: Currents?) {
+export fn Firmware.set_voltage(
+  edit self,
+  amplitude: Amplitude,
+  angle: Angle,
+  expected: Currents?,
+  measure_zero: Bool,
+) {
   claim never allocates
 
-  with Bridge = edit @registers { @driver.set_voltage(amplitude, angle, expected) } catch e {
+  with Bridge = edit @registers {
+    @driver.set_voltage(amplitude, angle, expected, measure_zero)
+  } catch e {
     @problem = e
   }
 }
@@ -60,6 +69,12 @@ export fn Firmware.was_cut(edit self) {
   claim never allocates
 
   @is_cut = @driver.was_cut()
+}
+
+export fn Firmware.zero_code(edit self) {
+  claim never allocates
+
+  @zero_code = @driver.zero_code()
 }
 
 export fn Firmware.start(edit self) {
