@@ -1,7 +1,7 @@
 import math { tau }
 import sim
 import tasks
-import ./simulator { Board, Hardware, Motor }
+import ./simulator { Board, Hardware, Motor, Side }
 
 const test_sensor = Sensor { zero_code: 2048, highest_code: 4095, microamps_per_code: 10_000 }
 const steady = Currents { a: 3_000_000, b: -7_000_000, c: 4_000_000 }
@@ -1142,4 +1142,79 @@ test "near full voltage a request samples nothing, and the zero stays" {
   expect rig.read_and_drive() == :unmeasured
   expect rig.driver.zero_code() == zero
   expect rig.read_and_drive() == if zero == 2068 { true_reading } else { drifted_reading }
+}
+
+// Which switches are on at each tick of the next period.
+fn Rig.next_switches(self) -> List<[Side; 3]> {
+  var board = copy @board
+  _ = run_to_period_end(edit board)
+  List.filled_by(@driver.timing.period, _ => {
+    board.run_tick()
+    board.switches()
+  })
+}
+
+type Voltage { amplitude: Amplitude, angle: Angle, expected: Currents, asks: Bool }
+
+// What the plain version takes a period's samples to be of.
+type Sampled = currents | zero | nothing
+
+// A period with no voltage repeats the one before.
+test "however requests come, no edge moves, and only a settled sample changes the zero" (
+  voltages: List<Voltage?>,
+) {
+  set_time_limit(120s)
+  period = each(260, 400)
+  band: Band? = each(none, 200_000)
+  var rig = drifted_rig(2068, band, period), never_asks = drifted_rig(2068, band, period)
+  var measured = banded_rig(band: band, period: period)
+  rig.begin()
+  never_asks.begin()
+  measured.begin()
+
+  var zero = 2048, running = Sampled.currents, waiting = Sampled.currents
+  for voltage in voltages + [none, none] {
+    (drifted, exact) = (never_asks.next_reading(), measured.next_reading())
+    expect rig.next_reading()
+      == if running != :currents { :unmeasured } else if zero == 2048 { drifted } else { exact }
+    if running == :zero { zero = 2068 }
+    expect rig.driver.zero_code() == zero and never_asks.driver.zero_code() == 2048
+
+    running = waiting
+    Voltage { amplitude, angle, expected, asks } = voltage else continue
+    with Bridge = edit rig.board { rig.driver.set_voltage(amplitude, angle, expected, asks) }
+    with Bridge = edit never_asks.board {
+      never_asks.driver.set_voltage(amplitude, angle, expected)
+    }
+
+    with Bridge = edit measured.board { measured.driver.set_voltage(amplitude, angle, expected) }
+    switches = rig.next_switches()
+    expect switches == never_asks.next_switches()
+    expect rig.driver.was_cut() == never_asks.driver.was_cut()
+
+    // Settling and sampling take 40 ticks.
+    has_room = switches.last_items(40).all(sides => sides == [:low, :low, :low])
+    waiting = if not asks { :currents } else if has_room { :zero } else { :nothing }
+  }
+}
+
+test "an overcurrent or a period's end that cuts into the reading leaves the zero as it was" {
+  (event, operations, problem): (Event, Int, Problem) =
+    each((:overcurrent, 3, :overcurrent), (:period_ends, 4, :missed_deadline))
+  var rig = drifted_rig()
+  rig.begin(measure_zero: true)
+  _ = rig.finish_period()
+  var bridge = Preempted { board: rig.board, event, operations_left: each(0..operations) }
+  with Bridge = edit bridge { expect rig.driver.read_currents() fails _ }
+  expect rig.driver.state == :faulted(problem) and rig.driver.zero_code() == 2048
+}
+
+test "a first voltage that asks gets its zero, wherever a period ends in the call" {
+  var rig = drifted_rig(true_zero: 3500)
+  var bridge = Preempted { board: rig.board, event: :period_ends, operations_left: each(0..5) }
+  with Bridge = edit bridge { rig.driver.set_voltage(10_000, 5461, measure_zero: true) }
+  rig.board = bridge.board
+  for _ in 0..2 { expect rig.read_and_drive() == :unmeasured }
+  expect rig.driver.zero_code() == 3500
+  expect rig.read_and_drive() == no_current
 }
