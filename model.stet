@@ -180,8 +180,11 @@ pub fn Inverter.set_voltage(
   amplitude: Amplitude,
   angle: Angle,
   expected: Currents? = none,
+  measure_zero: Bool = false,
 ) {
-  with Bridge = edit @hardware { @driver.set_voltage(amplitude, angle, expected) }
+  with Bridge = edit @hardware {
+    @driver.set_voltage(amplitude, angle, expected, measure_zero)
+  }
 }
 
 pub fn Inverter.read_currents(edit self) -> Reading {
@@ -207,6 +210,26 @@ pub fn Inverter.read_currents(edit self) -> Reading {
       }
   }
 
+  // The zero only changes to the code of a sample that was taken while the sensor carried nothing,
+  // in such a period. So it's then the board's true zero, whatever the currents were.
+  claim if @driver.sensor != old @driver.sensor {
+    @hardware.codes[0] == @driver.sensor.zero_code
+      and @hardware.sampled is some(settings)
+      and settings.triggers[0] is some(at)
+      and settings.is_idle(@driver.timing, at)
+  }
+
+  claim if @driver.sensor != old @driver.sensor {
+    @hardware.sampled is some(settings) and every actual: Sensor {
+      every currents: Currents {
+        if actual.highest_code == @driver.sensor.highest_code
+            and could_give(currents, @driver.timing, actual, settings, @hardware.codes) {
+          @driver.sensor.zero_code == actual.zero_code
+        }
+      }
+    }
+  }
+
   // An overcurrent that it reports for the first time has latched the board, and not just the
   // driver.
   claim if old @driver.state == :running and @driver.state == :faulted(:overcurrent) {
@@ -230,8 +253,8 @@ Punctual is World {
   fn codes(self) -> Codes { World.codes() }
 }
 
-// A voltage, and the currents that are expected with it.
-pub type Request = (Amplitude, Angle, Currents?)
+// A voltage, the currents that are expected with it, and whether it asks for the zero.
+pub type Request = (Amplitude, Angle, Currents?, Bool)
 
 // The interrupt's handler, which is done before its period ends.
 fn serve(edit inverter: Inverter, request: Request) {
@@ -248,7 +271,7 @@ fn serve(edit inverter: Inverter, request: Request) {
 
   with World = Punctual { operations_left: none } {
     _ = inverter.read_currents()
-    inverter.set_voltage(request.0, request.1, request.2)
+    inverter.set_voltage(request.0, request.1, request.2, request.3)
   }
 }
 
@@ -267,7 +290,7 @@ pub fn run_from_first_voltage(
   claim if succeeds { inverter.driver.state == :running } else { inverter.hardware.is_latched }
 
   with World = Punctual { operations_left: period_ends_at } {
-    inverter.set_voltage(first.0, first.1, first.2)
+    inverter.set_voltage(first.0, first.1, first.2, first.3)
   }
 
   // The steps show that each interrupt is on time. Without them the proof needs a long search.

@@ -22,3 +22,19 @@ test "the model measures once its switches have run for a whole period" {
   currents = Currents { a: 1_000_000, b: 2_000_000, c: -3_000_000 }
   expect readings == [:unmeasured, :unmeasured, :all_three(currents)]
 }
+
+test "the model takes a zero from the period that asked for it" {
+  sensor = Sensor { zero_code: 2048, highest_code: 4095, microamps_per_code: 10_000 }
+  var inverter = Inverter(Timing(5000, 100, 250, 50), sensor, 0), zeros = List<u16>()
+  with World = Calm {} { inverter.start() }
+  for period in 0..3 {
+    with World = Calm { periods: 1 } {
+      expect inverter.read_currents() == :unmeasured
+      inverter.set_voltage(0, 0, measure_zero: period == 0)
+    }
+
+    zeros.push(inverter.driver.zero_code())
+  }
+
+  expect zeros == [2048, 2048, 2148]
+}

@@ -201,6 +201,11 @@ pub unique type Driver {
     }
   }
 
+  // Only a voltage can ask for the zero, and it never changes unasked.
+  claim every pub method except [set_voltage] {
+    if not (old self).is_asked_for_zero() { not @is_asked_for_zero() and @sensor == old @sensor }
+  }
+
   // Only the interrupt, or a reading, sets the latch.
   claim every method except [read_currents] { Bridge.trip never called }
 
@@ -217,6 +222,11 @@ pub unique type Driver {
       and @limit_microamps == old @limit_microamps
       and @band_microamps == old @band_microamps
   }
+
+spec fn Driver.is_asked_for_zero(self) -> Bool {
+  (@loaded is some(waiting) and waiting.is_for_zero)
+    or (@active is some(running) and running.is_for_zero)
+}
 
 // Without a limit, only the board's interrupt notices an overcurrent. Without a band, the voltage
 // that the dead time takes isn't made up.
@@ -419,6 +429,22 @@ pub fn Driver.set_voltage(
   claim if fails and (old @state).is_started() { @state is :faulted(_) }
 
   claim before Bridge.load(sent) { sent == planned.settings }
+
+  // Asking for the zero moves no edge. It's sampled as the period ends, whenever that's in quiet.
+  claim before Bridge.load(sent) { sent.legs == usual.settings.legs }
+  claim before Bridge.load(sent) {
+    at = old @timing.period - old @timing.sample_time
+    if measure_zero {
+      sent.triggers[1] is none
+        and if sent.is_idle(old @timing, at) {
+          sent.triggers[0] == u16(at)
+        } else {
+          sent.triggers[0] is none
+        }
+    }
+  }
+
+  claim if not measure_zero and not (old self).is_asked_for_zero() { not @is_asked_for_zero() }
   claim before Bridge.load(sent) {
     if old @band_microamps is none { sent.delivers(old @timing, amplitude, angle) }
   }
