@@ -1,6 +1,6 @@
 # monoshunt
 
-A driver for a pump's inverter that measures all three motor currents with one sensor in the DC link. It turns a voltage and an angle into timer settings for six switches by space-vector modulation, shifts whole pulses to open two measuring windows, triggers the converter in them, and rebuilds the currents. It can also make up the voltage that the dead time takes. Its arithmetic is fixed point. An overcurrent latches everything off.
+A driver for a pump's inverter that measures all three motor currents with one sensor in the DC link. It turns a voltage and an angle into timer settings for six switches by space-vector modulation, shifts whole pulses to open two measuring windows, triggers the converter in them, and rebuilds the currents. It can also make up the voltage that the dead time takes, and measure the sensor's zero while the pump runs. Its arithmetic is fixed point. An overcurrent latches everything off.
 
     stet run demo/main.stet                # draws the pulses, runs a simulated pump up to speed, jams it, and tries a band
     stet add PATH/TO/THIS pump/monoshunt   # in your own project
@@ -45,9 +45,9 @@ fn main() {
 - **One driver** runs each board. It can't be copied, and it must be stopped before it's replaced. To change its timing or its sensor, `stop` it and then make another.
 - **Each period,** call `read_currents` and then `set_voltage`. Both have to be done before the period ends. The voltage takes effect in the next period, and its currents are read in the one after.
 - **The first voltage** after `start` may be set there too, or at any other moment, as from start-up code with interrupts masked. One period may end during that call. An interrupt that was waiting is then handled as usual, and reads `:unmeasured`. It may have begun late, and if its `set_voltage` ends in the next period, that's a missed period. So if you can, have start-up code discard a waiting period interrupt just before `set_voltage`, and unmask straight after.
-- **A reading** has all three currents whenever both windows are open and neither sample is clipped. A window is the dead, settling and sample times together. Up to a sixteenth of the period less its dead time, it opens at every voltage, if the driver has no band. A longer one can shut near full voltage, and that period then gives one wire's current.
+- **A reading** has all three currents whenever both windows are open and neither sample is clipped, unless its period was for the zero. A window is the dead, settling and sample times together. Up to a sixteenth of the period less its dead time, it opens at every voltage, if the driver has no band. A longer one can shut near full voltage, and that period then gives one wire's current.
 - **The current limit** is optional. The board's own trip sees only what the sensor carries, which is never the middle wire's current, so that wire can reach twice the board's trip. With a limit, `read_currents` sets the latch and fails with `:overcurrent` if any current in the reading is larger, in either direction. Exactly the limit is allowed.
-- **The limit can't see** the other two wires when a window is shut, any wire when both are, or anything before the next reading. Nor can it see currents beyond the converter's range: a clipped sample counts as just the end of that range, so keep the limit below it. The board's trip is still needed.
+- **The limit can't see** the other two wires when a window is shut, any wire when both are or when the zero is asked for, or anything before the next reading. Nor can it see currents beyond the converter's range: a clipped sample counts as just the end of that range, so keep the limit below it. The board's trip is still needed.
 - **Faults** are an overcurrent and a missed period. Either turns all six switches off, and calls fail until you call `clear_fault` and then `start`. `on_overcurrent` needs no driver, so its interrupt may cut into any other call.
 
 ## Making up the dead time
@@ -74,30 +74,51 @@ Before shifting, each pulse is lengthened by the dead time times its wire's curr
 - **Near full voltage,** a corrected pulse may not fit between 0 and the span, which is the period less a dead time. It's then cut to that end, and the other wires keep their lengths, so the motor doesn't get quite its voltage. `was_cut` says whether that happened to the latest voltage, and is false unless the driver is running.
 - **A correction can shut a window** near full voltage. If the span is under four windows and two dead times, it can shut both even at zero voltage. Such a period reads `:unmeasured`, which isn't a fault, and only the board's trip watches its currents.
 
+## Measuring the zero
+
+The sensor's zero drifts as the board warms up, and 20 codes of drift put a false 0.2 A on two wires. Now and then, ask that a voltage's period measure the zero in place of the currents:
+
+```stet
+driver.set_voltage(amplitude, angle, measure_zero: true)
+
+// At any time. It's the code that the driver was made with, until a zero has been measured.
+zero = driver.zero_code()
+```
+
+The sensor carries nothing once the pulses are over, so that period has a single trigger, one sample time before it ends. No switch's edge moves. Its reading, two periods after you ask, is `:unmeasured`, and counts as one of a band's eight. From that reading on, the sample's code is the zero for readings and for the limit.
+
+- **The zero comes from one sample, noise included.** Nothing is averaged, and any code that isn't clipped is believed. A clipped or missing one leaves the zero as it was, and isn't a fault.
+- **The limit sees nothing in that period,** so only the board's trip watches its currents. The converter's range also moves with the zero: at a zero of 3,500, the sensor above clips at 5.95 A one way, and the limit can't see beyond that.
+- **Near full voltage the zero can't be measured.** Every wire has to be low for the period's last settling and sample times, or the sample would be of a current or of ringing. If one isn't, the period has no trigger. Its reading is still `:unmeasured`, the zero stays, and nothing else tells you. With the timing above, there's room at every angle up to an amplitude of 55,000, or 52,000 with a band, so lower the voltage that asks to that. A period of little more than four windows can lack room even at zero voltage.
+- **A request goes with its voltage,** which may be the first. A period with no new voltage repeats it. A voltage that's replaced in its own period takes its request with it, so if start-up code asks, have an interrupt that was waiting ask too.
+- **A stop or a fault** drops a request that hasn't been read. A zero that has been measured outlasts both.
+
 ## What's proved
 
-These hold for every timing, voltage, angle, band and expected current, on hardware that does what `Bridge` describes.
+These hold for every timing, voltage, angle, band, expected current and request for the zero, on hardware that does what `Bridge` describes.
 
 - **The pause.** In all settings that the driver loads, a wire's two switches are never on together and have the dead time between them, even from one period into the next.
 - **The voltage.** Without a band, the loaded pulses give the requested amplitude and angle between any two wires, to within 1.25 ticks of a true sine wave. That's before the dead time's effect. With a band, the same holds with the pauses included, whenever no pulse is cut, and each current used is at least the band in size and has the direction that its wire's true current keeps through that period. That takes the switches and their diodes to be ideal. The sine is the standard library's, rounded to 30 bits: each build compares the tables with it at all 65,536 angles, and the proof goes on from there.
 - **Millivolts.** `amplitude_for` rounds down by one step in 65,536 at most, and returns none only if the supply is 0 or can't deliver the voltage.
 - **The correction.** Each pulse is corrected and cut as described above, for the expected currents or else the last reported ones, and `was_cut` is true just when one was cut. Whatever the currents, no pulse's length is more than a dead time from what the modulation gave it.
 - **Shifting.** Each wire's pulse has exactly as many ticks after shifting as the modulation and any correction gave it.
-- **Windows.** The converter is triggered only where no switch moves from a settling time before the sample until it ends. It's triggered twice, one window apart, unless the middle pulse, or the span less that pulse, is shorter than a window. With a band, the longest pulse, and the span less the shortest, also have to be two windows each.
-- **Readings.** A current is reported only from samples that had a trigger and weren't clipped, in a period when the switches followed the timer throughout. It's the true current of that wire, going by the settings that really ran, if the currents hold still between the two samples. From the period after that of the first voltage, every good sample is reported.
+- **Windows.** The converter is triggered only where no switch moves from a settling time before the sample until it ends. For the currents it's triggered twice, one window apart, unless the middle pulse, or the span less that pulse, is shorter than a window. With a band, the longest pulse, and the span less the shortest, also have to be two windows each.
+- **Readings.** A current is reported only from samples that had a trigger and weren't clipped, in a period when the switches followed the timer throughout. It's the true current of that wire, going by the settings that really ran, if the driver's zero is right and the currents hold still between the two samples. From the period after that of the first voltage, every good sample of a current is reported.
+- **The zero.** Asking for it moves no edge, with a band or without. That period has its one trigger just when every wire is low from a settling time before it, and has no other. Its reading is unmeasured and never trips the limit, and its code becomes the zero unless it's clipped or missing. Nothing else changes the zero, so a driver that's never asked keeps its own, and the sensor's scale and highest code never change. The code is always from a period when the switches followed the timer throughout, so apart from noise it's the board's true zero, whatever the currents. A stop or a fault drops a request and keeps the zero.
 - **Faults.** Once the latch is set, the switches stay off until `clear_fault` and then `start`. `start`, `clear_fault`, `read_currents` and `set_voltage` succeed only if they've seen the latch clear. If one sees it set, or one of the last two finds the timer in the wrong period, it disables the switches and leaves the driver in a fault, which only `clear_fault` ends. Calls then fail with the `Problem` that was found.
-- **The limit.** A driver with a limit never returns a current above it. It sets the latch and faults instead. It does that only if a wire's true current was over the limit, in a period when the switches followed the timer throughout. As for readings, that's if the currents hold still between the samples, and also if the converter clips only at the ends of its range.
+- **The limit.** A driver with a limit never returns a current above it. It sets the latch and faults instead. It does that only if a wire's true current was over the limit, in a period when the switches followed the timer throughout. As for readings, that's if the zero is right and the currents hold still between the samples, and also if the converter clips only at the ends of its range.
 - **A healthy driver keeps running.** Once it's started, `read_currents` and `set_voltage` fail, or disable the switches, only for the latch, the limit or the wrong period. The wrong period may be too early as well as too late, as NOTES.md describes.
 - **Starting.** The first voltage may be set at any moment, with a period ending during the call, an interrupt waiting, or both. If each interrupt is then served within its period, only an overcurrent stops the driver.
 - **The work.** The driver's calls can't panic, overflow or hang, and each makes six hardware operations at most. They allocate nothing of their own, which the compiler checks on the `Bridge` in test/firmware.
 
-The rules for readings, faults, the limit and starting span several calls, so they're proved on a model of the hardware (model.stet). There the calls come in any order, and before each hardware operation the latch may be set and any number of periods may end. The model has one driver, and assumes that a running driver gets a `read_currents` or a `set_voltage` at least once in 2^32 periods, which is 59 hours at 20 kHz. The watchdog has to cover a longer gap. Nothing proves that a real board, or simulator.stet, behaves as the model does. Apart from the limit, noticing an overcurrent is the board's job, so the proofs start from its interrupt.
+The rules for readings, the zero, faults, the limit and starting span several calls, so they're proved on a model of the hardware (model.stet). There the calls come in any order, and before each hardware operation the latch may be set and any number of periods may end. The model has one driver, and assumes that a running driver gets a `read_currents` or a `set_voltage` at least once in 2^32 periods, which is 59 hours at 20 kHz. The watchdog has to cover a longer gap. Nothing proves that a real board, or simulator.stet, behaves as the model does. Apart from the limit, noticing an overcurrent is the board's job, so the proofs start from its interrupt.
 
 ## What's only tested
 
-- The time. No proof counts steps. In its place, test/longest_path.stet finds no loop and no call in the driver's x86-64 machine code, and counts the longest path, which covers every input: about 630 instructions for a period's four calls, of the 800 that they may have, apart from the hardware's own time. It's skipped on other processors, or without objdump.
-- test/budget.stet times every angle by itself, at 16 amplitudes. In an optimized build on a shared machine, a period takes 60 to 130 ns without a band and 130 to 200 ns with one, of the 50,000 ns at 20 kHz. Nothing has run on real hardware.
+- The time. No proof counts steps. In its place, test/longest_path.stet finds no loop and no call in the driver's x86-64 machine code, and counts the longest path, which covers every input: about 670 instructions for a period's five calls, of the 800 that they may have, apart from the hardware's own time. It's skipped on other processors, or without objdump.
+- test/budget.stet times every angle by itself, at 16 amplitudes, without asking for the zero. In an optimized build on a shared machine, a period takes 60 to 130 ns without a band and 130 to 200 ns with one, of the 50,000 ns at 20 kHz. Nothing has run on real hardware.
 - Without a band, windows of a sixteenth open at every angle, and where one stays shut, no other shift would have opened two (by trying every shift, for short periods).
+- The amplitudes up to which the zero has room.
 - When a correction leaves one window open, that one is sampled.
 - The currents that a band drives through the simulated motor, and that its diodes give the voltage that the proof counts.
 - A clipped sample counts against the limit as the end of the converter's range, also in the third current.
