@@ -89,36 +89,47 @@ The sensor carries nothing once the pulses are over, so that period has a single
 
 - **The zero comes from one sample, noise included.** Nothing is averaged, and any code that isn't clipped is believed. A clipped or missing one leaves the zero as it was, and isn't a fault.
 - **The limit sees nothing in that period,** so only the board's trip watches its currents. The converter's range also moves with the zero: at a zero of 3,500, the sensor above clips at 5.95 A one way, and the limit can't see beyond that.
-- **Near full voltage the zero can't be measured.** Every wire has to be low for the period's last settling and sample times, or the sample would be of a current or of ringing. If one isn't, the period has no trigger. Its reading is still `:unmeasured`, the zero stays, and nothing else tells you. With the timing above, there's room at every angle up to an amplitude of 55,000, or 52,000 with a band, so lower the voltage that asks to that. A period of little more than four windows can lack room even at zero voltage.
+- **Near full voltage the zero can't be measured.** Every wire has to be low for the period's last settling and sample times, or the sample would be of a current or of ringing. If one isn't, the period has no trigger. Its reading is still `:unmeasured`, the zero stays, and nothing else tells you. With the timing above, there's room at every angle up to an amplitude of 55,000, or 52,000 with a band, so lower the voltage that asks to that.
+- **A period of under eight windows can lack room at low voltage too,** where the pulses are shifted furthest. With the window above at 50 kHz, there's none at zero voltage, and there is from an amplitude of 5,000 to 30,000 without a band. Try your own timing on the simulated board.
 - **A request goes with its voltage,** which may be the first. A period with no new voltage repeats it. A voltage that's replaced in its own period takes its request with it, so if start-up code asks, have an interrupt that was waiting ask too.
 - **A stop or a fault** drops a request that hasn't been read. A zero that has been measured outlasts both.
 
 ## What's proved
 
-These hold for every timing, voltage, angle, band, expected current and request for the zero, on hardware that does what `Bridge` describes.
+These hold for every timing, voltage, angle, band, expected current and request for the zero. What they assume is listed after them.
 
 - **The pause.** In all settings that the driver loads, a wire's two switches are never on together and have the dead time between them, even from one period into the next.
-- **The voltage.** Without a band, the loaded pulses give the requested amplitude and angle between any two wires, to within 1.25 ticks of a true sine wave. That's before the dead time's effect. With a band, the same holds with the pauses included, whenever no pulse is cut, and each current used is at least the band in size and has the direction that its wire's true current keeps through that period. That takes the switches and their diodes to be ideal. The sine is the standard library's, rounded to 30 bits: each build compares the tables with it at all 65,536 angles, and the proof goes on from there.
+- **The voltage.** Without a band, the pulses give the requested amplitude and angle between any two wires, to within 1.25 ticks of a sine wave. That's before the dead time takes its share.
+- **The voltage with a band** is just as close with the dead time included, if no pulse is cut. Each current that's corrected for has to be at least the band in size, and the wire's true current has to flow that way through the whole period.
 - **Millivolts.** `amplitude_for` rounds down by one step in 65,536 at most, and returns none only if the supply is 0 or can't deliver the voltage.
-- **The correction.** Each pulse is corrected and cut as described above, for the expected currents or else the last reported ones, and `was_cut` is true just when one was cut. Whatever the currents, no pulse's length is more than a dead time from what the modulation gave it.
-- **Shifting.** Each wire's pulse has exactly as many ticks after shifting as the modulation and any correction gave it.
-- **Windows.** The converter is triggered only where no switch moves from a settling time before the sample until it ends. For the currents it's triggered twice, one window apart, unless the middle pulse, or the span less that pulse, is shorter than a window. With a band, the longest pulse, and the span less the shortest, also have to be two windows each.
-- **Readings.** A current is reported only from samples that had a trigger and weren't clipped, in a period when the switches followed the timer throughout. It's the true current of that wire, going by the settings that really ran, if the driver's zero is right and the currents hold still between the two samples. From the period after that of the first voltage, every good sample of a current is reported.
-- **The zero.** Asking for it moves no edge, with a band or without. That period has its one trigger just when every wire is low from a settling time before it, and has no other. Its reading is unmeasured and never trips the limit, and its code becomes the zero unless it's clipped or missing. Nothing else changes the zero, so a driver that's never asked keeps its own, and the sensor's scale and highest code never change. The code is always from a period when the switches followed the timer throughout, so apart from noise it's the board's true zero, whatever the currents. A stop or a fault drops a request and keeps the zero.
-- **Faults.** Once the latch is set, the switches stay off until `clear_fault` and then `start`. `start`, `clear_fault`, `read_currents` and `set_voltage` succeed only if they've seen the latch clear. If one sees it set, or one of the last two finds the timer in the wrong period, it disables the switches and leaves the driver in a fault, which only `clear_fault` ends. Calls then fail with the `Problem` that was found.
-- **The limit.** A driver with a limit never returns a current above it. It sets the latch and faults instead. It does that only if a wire's true current was over the limit, in a period when the switches followed the timer throughout. As for readings, that's if the zero is right and the currents hold still between the samples, and also if the converter clips only at the ends of its range.
+- **The correction.** Each pulse is corrected and cut as described above, for the expected currents or else the last reported ones, and `was_cut` is true just when one was cut. Whatever the currents, no pulse's length changes by more than a dead time.
+- **Shifting** keeps each pulse's length exactly.
+- **Windows.** The converter is triggered only where no switch moves, from a settling time before the sample until it ends. The currents get both samples, one window apart, whenever the middle pulse is at least a window long, and at least a window shorter than the span. With a band, the longest pulse also has to be at least two windows long, and the shortest at least two shorter than the span.
+- **Readings.** A reported current is that wire's true one, in the period that has just ended. It comes only from samples that were triggered and weren't clipped, in a period when the switches were never held off. From the period after that of the first voltage, every such sample of a current is reported, unless the call fails.
+- **Asking for the zero** moves no edge in that period, with a band or without. Its reading is unmeasured, and never trips the limit. The zero is sampled if every wire is low for the period's last settling and sample times, and otherwise nothing is. Which voltages leave that room is only tested.
+- **The zero** becomes that sample's code, unless it's clipped or missing. That's the board's true zero, whatever the currents. Nothing else changes the zero, and the sensor's scale and highest code never change. A stop or a fault drops a request and keeps the zero.
+- **The latch.** Once it's set, the switches stay off until `clear_fault` and then `start`. `start`, `clear_fault`, `read_currents` and `set_voltage` succeed only if they've seen it clear. For `read_currents`, that's proved only from the second period after that of the first voltage, when currents begin to arrive.
+- **Faults.** A call that sees the latch set, or finds the timer in the wrong period, disables the switches and leaves the driver in a fault. `start`, `read_currents` and `set_voltage` then fail with that `Problem`, until `clear_fault` ends it.
+- **The limit.** A driver with a limit never returns a current above it. It sets the latch and faults instead, and does so only if a wire's true current was over the limit. It doesn't catch every such current: see "The limit can't see", above.
 - **A healthy driver keeps running.** Once it's started, `read_currents` and `set_voltage` fail, or disable the switches, only for the latch, the limit or the wrong period. The wrong period may be too early as well as too late, as NOTES.md describes.
-- **Starting.** The first voltage may be set at any moment, with a period ending during the call, an interrupt waiting, or both. If each interrupt is then served within its period, only an overcurrent stops the driver.
+- **Starting.** The first voltage may be set at any moment, with a period ending during the call, an interrupt waiting, or both. Only an overcurrent then stops the driver, if each interrupt is done before its period ends. That includes the one that was waiting, which may have little time left.
 - **The work.** The driver's calls can't panic, overflow or hang, and each makes six hardware operations at most. They allocate nothing of their own, which the compiler checks on the `Bridge` in test/firmware.
 
-The rules for readings, the zero, faults, the limit and starting span several calls, so they're proved on a model of the hardware (model.stet). There the calls come in any order, and before each hardware operation the latch may be set and any number of periods may end. The model has one driver, and assumes that a running driver gets a `read_currents` or a `set_voltage` at least once in 2^32 periods, which is 59 hours at 20 kHz. The watchdog has to cover a longer gap. Nothing proves that a real board, or simulator.stet, behaves as the model does. Apart from the limit, noticing an overcurrent is the board's job, so the proofs start from its interrupt.
+The proofs assume:
+
+- **That the board does what `Bridge` describes.** The rules that span several calls are proved on a model of it (model.stet). There the calls come in any order, and before each hardware operation the latch may be set and any number of periods may end. Nothing proves that a real board, or simulator.stet, behaves as the model does. Apart from the limit, noticing an overcurrent is the board's job.
+- **Ideal parts.** The switches and their diodes are ideal, and the sensor settles in the time that you gave. The converter has no noise or rounding, and clips only at the ends of its range. On a real board, readings, the zero and the limit all carry its errors.
+- **A right zero and steady currents,** wherever a rule says "true current". The driver's zero and scale are the board's, and the currents hold still between a period's two samples.
+- **One driver, whose calls don't stop.** While it runs, it gets a `read_currents` or a `set_voltage` at least once in 2^32 periods, which is 59 hours at 20 kHz. The watchdog has to cover a longer gap.
+- **The standard library's sine,** rounded to 30 bits. Each build compares the driver's tables with it at all 65,536 angles, and the proof goes on from there.
 
 ## What's only tested
 
 - The time. No proof counts steps. In its place, test/longest_path.stet finds no loop and no call in the driver's x86-64 machine code, and counts the longest path, which covers every input: about 670 instructions for a period's five calls, of the 800 that they may have, apart from the hardware's own time. It's skipped on other processors, or without objdump.
 - test/budget.stet times every angle by itself, at 16 amplitudes, without asking for the zero. In an optimized build on a shared machine, a period takes 60 to 130 ns without a band and 130 to 200 ns with one, of the 50,000 ns at 20 kHz. Nothing has run on real hardware.
 - Without a band, windows of a sixteenth open at every angle, and where one stays shut, no other shift would have opened two (by trying every shift, for short periods).
-- The amplitudes up to which the zero has room.
+- The amplitudes up to which the zero has room, at 20 kHz.
+- `read_currents` notices the latch in the period of the first voltage.
 - When a correction leaves one window open, that one is sampled.
 - The currents that a band drives through the simulated motor, and that its diodes give the voltage that the proof counts.
 - A clipped sample counts against the limit as the end of the converter's range, also in the third current.
