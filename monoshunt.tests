@@ -1218,3 +1218,71 @@ test "a first voltage that asks gets its zero, wherever a period ends in the cal
   expect rig.driver.zero_code() == 3500
   expect rig.read_and_drive() == no_current
 }
+
+// A started driver with this limit, on a board whose own trip is at 40 A.
+fn limited_rig(limit: CurrentLimit?, true_zero: u16 = 2048) -> Rig {
+  var rig = pump_rig(held_motor, limit)
+  sensor = Sensor { ..test_sensor, zero_code: true_zero }
+  hardware = Hardware { timing: rig.driver.timing, sensor, ticks_per_second: 20e6, trip_amps: 40.0 }
+  rig.board = Board(hardware, held_motor)
+  rig.start()
+  rig
+}
+
+fn Rig.expect_overcurrent(edit self) {
+  expect @next_reading() fails :overcurrent
+  with Bridge = edit @board { expect Bridge.is_tripped() }
+  expect not @finish_period()
+  expect @start() fails :overcurrent
+}
+
+test "a current that clips the converter is an overcurrent, though the limit is beyond its range" {
+  var rig = limited_rig(25_000_000)
+  rig.begin(amps: each([30.0, -15.0, -15.0], [-30.0, 15.0, 15.0], [20.47, -10.0, -10.47]))
+  rig.expect_overcurrent()
+}
+
+test "a current that's one code short of clipping is reported" {
+  var rig = limited_rig(25_000_000)
+  rig.begin(amps: [20.46, -10.23, -10.23])
+  for _ in 0..3 {
+    expect rig.read_and_drive()
+      == :all_three(Currents { a: 20_460_000, b: -10_230_000, c: -10_230_000 })
+  }
+}
+
+test "with no limit, a clipped sample is only left out" {
+  var rig = limited_rig(none)
+  rig.begin(amps: [30.0, -15.0, -15.0])
+  for _ in 0..3 { expect rig.read_and_drive() == :only_one(:c, -15_000_000) }
+}
+
+// A rig with a limit of 8 A, which has just measured a zero of 3,500. It clips at 5.95 A.
+fn lopsided_rig(amps: [F64; 3]) -> Rig {
+  var rig = limited_rig(8_000_000, true_zero: 3500)
+  rig.begin(measure_zero: true, amps: amps)
+  expect rig.read_and_drive() == :unmeasured
+  expect rig.driver.zero_code() == 3500
+  rig
+}
+
+test "a current that clips is an overcurrent when a measured zero has moved the range" {
+  var rig = lopsided_rig(each([11.0, -5.5, -5.5], [6.0, -3.0, -3.0]))
+  rig.expect_overcurrent()
+}
+
+test "currents inside the range that a measured zero leaves are reported" {
+  (amps, currents) = each(
+    ([5.94, -2.97, -2.97], Currents { a: 5_940_000, b: -2_970_000, c: -2_970_000 }),
+    ([-7.0, 3.5, 3.5], Currents { a: -7_000_000, b: 3_500_000, c: 3_500_000 }),
+  )
+  var rig = lopsided_rig(amps)
+  for _ in 0..3 { expect rig.read_and_drive() == :all_three(currents) }
+}
+
+test "a clipped sample of the zero is no overcurrent" {
+  var rig = limited_rig(8_000_000, true_zero: 3500)
+  rig.begin(measure_zero: true)
+  expect rig.next_reading_of(4095) == :unmeasured
+  expect rig.driver.state == :running and rig.driver.zero_code() == 2048
+}
