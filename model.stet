@@ -7,7 +7,7 @@ import ./monoshunt {
   Amplitude, Angle, Band, Bridge, Codes, CurrentLimit, Currents, Driver, Reading, Sensor, Settings,
   Timing,
 }
-import ./proved { clips_truly, could_give, is_true_of }
+import ./proved { clips_truly, could_give, is_sampled_within, is_true_of }
 
 // All that's outside the driver's control. The proofs hold whatever it answers.
 pub port World {
@@ -208,6 +208,16 @@ pub fn Inverter.read_currents(edit self) -> Reading {
           not Reading.all_three(currents).is_within(limit)
         }
       }
+  }
+
+  // A driver never runs on after sampling a wire whose true current was over its limit, however far
+  // over, and whatever the converter made of it.
+  claim if succeeds and old @driver.active is not none and @driver.limit_microamps is some(limit) {
+    @hardware.sampled is some(settings) and every currents: Currents {
+      if could_give(currents, @driver.timing, old @driver.sensor, settings, @hardware.codes) {
+        is_sampled_within(currents, settings, @hardware.codes, limit)
+      }
+    }
   }
 
   // The zero only changes to the code of a sample that was taken while the sensor carried nothing,

@@ -102,6 +102,24 @@ pub spec fn clips_truly(
   }
 }
 
+// Whether the true currents are within the limit, as far as the converter got to sample them. One
+// sample is of one wire's current, and two fix all three. It doesn't matter what their codes are.
+pub spec fn is_sampled_within(
+  currents: Currents,
+  settings: Settings,
+  codes: Codes,
+  limit: CurrentLimit,
+) -> Bool {
+  (every sample in 0..2 {
+    if settings.triggers[sample] is some(at) and codes[sample] is not none {
+      -limit <= sensor_current(settings, at, currents) <= limit
+    }
+  })
+    and if settings.triggers is [some(_), some(_)] and codes is [some(_), some(_)] {
+      Reading.all_three(currents).is_within(limit)
+    }
+}
+
 pub spec fn is_true_of(reading: Reading, currents: Currents) -> Bool {
   match reading {
     :all_three(found) => found == currents
