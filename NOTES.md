@@ -11,7 +11,7 @@
 5. After an overcurrent everything is off, and stays off until the fault is cleared and the driver is started again.
 6. The calculation fits within every switching period.
 7. Whenever its first voltage was set, a driver that's served in each period's interrupt keeps running until it's stopped, there's an overcurrent, or a period is really missed.
-8. A driver with a limit never returns a current above it. It latches everything off instead, until the fault is cleared and it's started again.
+8. A driver with a limit never returns a current above it, and never runs on after a reading in which a current's sample was clipped. It latches everything off instead, until the fault is cleared and it's started again.
 9. Whatever the currents, no pulse's length is more than a dead time from what the modulation gave it. Rules 1 and 4 hold with any correction.
 10. Asking for the zero moves no switch's edge in that period, with a band or without.
 11. The zero changes only to a code that was sampled for it.
@@ -35,8 +35,8 @@
 - A request goes with its voltage, even the first. So it's repeated in a period with no new voltage, and is lost if that voltage is replaced before it runs. A stop or a fault drops one that hasn't been read, and keeps a zero that has.
 - A period's calls may take 800 instructions in all.
 - Currents are as they were at the samples, switching ripple included, and not the period's mean. The two samples are a window apart, and the third current is worked out from them.
-- A code at either end of the converter's range counts as clipped, and isn't reported. For the limit alone, it counts as the current at that end, also in working out the third. So does a code above the highest.
-- A sample that wasn't triggered, or is from a period that the switches didn't follow, never trips the limit. A call in the wrong period is `:missed_deadline`, however large its currents.
+- A code at either end of the converter's range counts as clipped, and isn't reported. So does a code above the highest. For a driver with a limit, a clipped sample of a current is an overcurrent, whatever the limit, the zero and the other sample are.
+- A sample that's missing, wasn't triggered, or is from a period that the switches didn't follow, never trips the limit. A call in the wrong period is `:missed_deadline`, however large its currents.
 - The first `set_voltage` after a start may come at any moment. One period may end during it, and it then counts as made in the new period, though the switches may already move in that one. If more end, that's a missed period.
 - In the period of the first voltage, any later `read_currents` gives `:unmeasured` and isn't a fault, and a later `set_voltage` replaces the voltage. Both still notice the latch.
 - An interrupt that was waiting at start-up, and whose `set_voltage` ends in the next period, is a missed period.

@@ -47,7 +47,8 @@ fn main() {
 - **The first voltage** after `start` may be set there too, or at any other moment, as from start-up code with interrupts masked. One period may end during that call. An interrupt that was waiting is then handled as usual, and reads `:unmeasured`. It may have begun late, and if its `set_voltage` ends in the next period, that's a missed period. So if you can, have start-up code discard a waiting period interrupt just before `set_voltage`, and unmask straight after.
 - **A reading** has all three currents whenever both windows are open and neither sample is clipped, unless its period was for the zero. A window is the dead, settling and sample times together. Up to a sixteenth of the period less its dead time, it opens at every voltage, if the driver has no band. A longer one can shut near full voltage, and that period then gives one wire's current.
 - **The current limit** is optional. The board's own trip sees only what the sensor carries, which is never the middle wire's current, so that wire can reach twice the board's trip. With a limit, `read_currents` sets the latch and fails with `:overcurrent` if any current in the reading is larger, in either direction. Exactly the limit is allowed.
-- **The limit can't see** the other two wires when a window is shut, any wire when both are or when the zero is asked for, or anything before the next reading. Nor can it see currents beyond the converter's range: a clipped sample counts as just the end of that range, so keep the limit below it. The board's trip is still needed.
+- **A clipped sample of a current is an overcurrent too,** for a driver with a limit, since nobody can tell how large that current is. So such a driver trips at the converter's range, if that comes before its limit. With the sensor above, that's at 20.47 A one way and 20.48 A the other. A driver with no limit just leaves the sample out.
+- **The limit can't see** the other two wires when a window is shut, any wire when both are or when the zero is asked for, or anything before the next reading. The board's trip is still needed.
 - **Faults** are an overcurrent and a missed period. Either turns all six switches off, and calls fail until you call `clear_fault` and then `start`. `on_overcurrent` needs no driver, so its interrupt may cut into any other call.
 
 ## Making up the dead time
@@ -88,7 +89,7 @@ zero = driver.zero_code()
 The sensor carries nothing once the pulses are over, so that period has a single trigger, one sample time before it ends. No switch's edge moves. Its reading, two periods after you ask, is `:unmeasured`, and counts as one of a band's eight. From that reading on, the sample's code is the zero for readings and for the limit.
 
 - **The zero comes from one sample, noise included.** Nothing is averaged, and any code that isn't clipped is believed. A clipped or missing one leaves the zero as it was, and isn't a fault.
-- **The limit sees nothing in that period,** so only the board's trip watches its currents. The converter's range also moves with the zero: at a zero of 3,500, the sensor above clips at 5.95 A one way, and the limit can't see beyond that.
+- **The limit sees nothing in that period,** so only the board's trip watches its currents. The converter's range also moves with the zero: at a zero of 3,500, the sensor above clips at 5.95 A one way, and a driver with a limit trips there.
 - **Near full voltage the zero can't be measured.** Every wire has to be low for the period's last settling and sample times, or the sample would be of a current or of ringing. If one isn't, the period has no trigger. Its reading is still `:unmeasured`, the zero stays, and nothing else tells you. With the timing above, there's room at every angle up to an amplitude of 55,000, or 52,000 with a band, so lower the voltage that asks to that.
 - **A period of under eight windows can lack room at low voltage too,** where the pulses are shifted furthest. With the window above at 50 kHz, there's none at zero voltage, and there is from an amplitude of 5,000 to 30,000 without a band. Try your own timing on the simulated board.
 - **A request goes with its voltage,** which may be the first. A period with no new voltage repeats it. A voltage that's replaced in its own period takes its request with it, so if start-up code asks, have an interrupt that was waiting ask too.
@@ -110,7 +111,7 @@ These hold for every timing, voltage, angle, band, expected current and request 
 - **The zero** becomes that sample's code, unless it's clipped or missing. That's the board's true zero, whatever the currents. Nothing else changes the zero, and the sensor's scale and highest code never change. A stop or a fault drops a request and keeps the zero.
 - **The latch.** Once it's set, the switches stay off until `clear_fault` and then `start`. `start`, `clear_fault`, `read_currents` and `set_voltage` succeed only if they've seen it clear. For `read_currents`, that's proved only from the second period after that of the first voltage, when currents begin to arrive.
 - **Faults.** A call that sees the latch set, or finds the timer in the wrong period, disables the switches and leaves the driver in a fault. `start`, `read_currents` and `set_voltage` then fail with that `Problem`, until `clear_fault` ends it.
-- **The limit.** A driver with a limit never returns a current above it. It sets the latch and faults instead, and does so only if a wire's true current was over the limit. It doesn't catch every such current: see "The limit can't see", above.
+- **The limit.** A driver with a limit never returns a current above it. From the second period after that of the first voltage, when currents begin to arrive, it never runs on after a reading in which a current's sample was clipped. Nor does it after a reading that sampled a wire whose true current was over the limit, or that had both samples while any wire's was. It sets the latch and faults instead, and does so only if a wire's true current was over the limit, or a sampled one had reached an end of the converter's range. It doesn't catch a current that isn't sampled: see "The limit can't see", above.
 - **A healthy driver keeps running.** Once it's started, `read_currents` and `set_voltage` fail, or disable the switches, only for the latch, the limit or the wrong period. The wrong period may be too early as well as too late, as NOTES.md describes.
 - **Starting.** The first voltage may be set at any moment, with a period ending during the call, an interrupt waiting, or both. Only an overcurrent then stops the driver, if each interrupt is done before its period ends. That includes the one that was waiting, which may have little time left.
 - **The work.** The driver's calls can't panic, overflow or hang, and each makes six hardware operations at most. They allocate nothing of their own, which the compiler checks on the `Bridge` in test/firmware.
@@ -132,7 +133,6 @@ The proofs assume:
 - `read_currents` notices the latch in the period of the first voltage.
 - When a correction leaves one window open, that one is sampled.
 - The currents that a band drives through the simulated motor, and that its diodes give the voltage that the proof counts.
-- A clipped sample counts against the limit as the end of the converter's range, also in the third current.
 - The simulated board raises its interrupt whenever its sensor has carried too much, in either direction.
 - The whole driver, on a simulated board that rings and checks every tick: readings while the voltage jumps about and while the motor turns, and an overcurrent or the end of the period cutting in before each hardware operation.
 

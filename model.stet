@@ -7,7 +7,7 @@ import ./monoshunt {
   Amplitude, Angle, Band, Bridge, Codes, CurrentLimit, Currents, Driver, Reading, Sensor, Settings,
   Timing,
 }
-import ./proved { clips_truly, could_give, is_sampled_within, is_true_of }
+import ./proved { clips_truly, could_give, is_in_range, is_sampled_within, is_true_of }
 
 // All that's outside the driver's control. The proofs hold whatever it answers.
 pub port World {
@@ -198,7 +198,8 @@ pub fn Inverter.read_currents(edit self) -> Reading {
     }
   }
 
-  // Likewise the driver only sets the latch if a wire really was over its limit, in such a period.
+  // Likewise the driver only sets the latch if a wire really was over its limit, or had reached
+  // an end of the converter's range, in such a period.
   claim if Hardware.trip called {
     @driver.limit_microamps is some(limit)
       and @hardware.sampled is some(settings)
@@ -206,6 +207,7 @@ pub fn Inverter.read_currents(edit self) -> Reading {
         if could_give(currents, @driver.timing, @driver.sensor, settings, @hardware.codes)
             and clips_truly(currents, @driver.timing, @driver.sensor, settings, @hardware.codes) {
           not Reading.all_three(currents).is_within(limit)
+            or not is_in_range(currents, @driver.sensor, settings)
         }
       }
   }

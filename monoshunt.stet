@@ -301,11 +301,18 @@ spec fn Driver.is_reading_due(self) -> Bool {
 
 // Returns what was measured in the period that has just ended. After the period of its first
 // voltage, a driver has to get exactly one such call in each period, or it faults. A current above
-// its limit is an overcurrent. A period that was for the zero is unmeasured, and a good sample from
-// it becomes the zero.
+// its limit is an overcurrent, and so is a clipped one if it has a limit. A period that was for the
+// zero is unmeasured, and a good sample from it becomes the zero.
 pub fn Driver.read_currents(edit self) -> Reading fails Problem uses Bridge {
   // No current above the limit is ever returned.
   claim if succeeds and @limit_microamps is some(limit) { result.is_within(limit) }
+
+  // Nobody can tell how large a clipped current is, so a driver with a limit never runs on after
+  // one.
+  claim if succeeds and @limit_microamps is not none and old @active is some(finished) {
+    last Bridge.codes() returned codes
+      and not currents.has_clipped_current(old @sensor, finished, codes)
+  }
 
   // It sets the latch just when the samples that it would have reported from are over the limit.
   claim (Bridge.trip called)

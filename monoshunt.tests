@@ -504,15 +504,14 @@ test "exactly the limit is allowed, and no more" {
   expect rig.serve() fails :overcurrent
 }
 
-test "a clipped sample counts against the limit, and still isn't reported" {
-  var low = held_rig([25.0, -12.5, -12.5], limit: 15_000_000, trip_amps: 100.0)
-  expect low.serve() fails :overcurrent
-  var high = held_rig([25.0, -12.5, -12.5], limit: 21_000_000, trip_amps: 100.0)
-  expect high.serve() == :only_one(:c, -12_500_000)
+test "a clipped sample trips the limit, whether that's inside the converter's range or beyond it" {
+  limit = each(15_000_000, 21_000_000, Int.max_value())
+  var rig = held_rig([25.0, -12.5, -12.5], limit, trip_amps: 100.0)
+  expect rig.serve() fails :overcurrent
 }
 
 test "a call in the wrong period is a missed period, however large its currents" {
-  var rig = held_rig([-11.5, 23.0, -11.5])
+  var rig = held_rig(each([-11.5, 23.0, -11.5], [30.0, -15.0, -15.0]))
   _ = rig.finish_period()
   var bridge = Preempted { board: rig.board, event: :period_ends, operations_left: each(0..4) }
   with Bridge = edit bridge { expect rig.driver.read_currents() fails :missed_deadline }
@@ -520,7 +519,7 @@ test "a call in the wrong period is a missed period, however large its currents"
 }
 
 test "samples that are taken while the switches are off don't trip the limit" {
-  var rig = held_rig([-11.5, 23.0, -11.5], trip_amps: 100.0)
+  var rig = held_rig(each([-11.5, 23.0, -11.5], [30.0, -15.0, -15.0]), trip_amps: 100.0)
   rig.stop()
   rig.start()
   for _ in 0..2 { expect rig.serve() == :unmeasured }

@@ -102,6 +102,17 @@ pub spec fn clips_truly(
   }
 }
 
+// Whether what the sensor carries at each trigger is short of both ends of the converter's range.
+pub spec fn is_in_range(currents: Currents, sensor: Sensor, settings: Settings) -> Bool {
+  bottom = (0 - sensor.zero_code) * sensor.microamps_per_code
+  top = (sensor.highest_code - sensor.zero_code) * sensor.microamps_per_code
+  every sample in 0..2 {
+    if settings.triggers[sample] is some(at) {
+      min(bottom, top) < sensor_current(settings, at, currents) < max(bottom, top)
+    }
+  }
+}
+
 // Whether the true currents are within the limit, as far as the converter got to sample them. One
 // sample is of one wire's current, and two fix all three. It doesn't matter what their codes are.
 pub spec fn is_sampled_within(
@@ -141,7 +152,7 @@ pub proof fn readings_are_true(
   claim is_true_of(reconstruct(sensor, plan, codes), currents)
 }
 
-// Currents that are within the limit never trip it, even where a sample is clipped.
+// Currents that are within the limit and the converter's range never trip it.
 pub proof fn trips_are_true(
   currents: Currents,
   timing: Timing,
@@ -152,7 +163,7 @@ pub proof fn trips_are_true(
 ) {
   require plan.is_sound(timing), could_give(currents, timing, sensor, plan.settings, codes)
   require clips_truly(currents, timing, sensor, plan.settings, codes)
-  require Reading.all_three(currents).is_within(limit)
+  require Reading.all_three(currents).is_within(limit), is_in_range(currents, sensor, plan.settings)
 
   claim not is_over_limit(sensor, plan, codes, limit)
 }

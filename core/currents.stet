@@ -51,6 +51,15 @@ spec fn is_good(sensor: Sensor, plan: Plan, codes: Codes, sample: Int) -> Bool {
     and 0 < code < sensor.highest_code
 }
 
+// Whether the converter took a sample of a current, and its code can't be believed.
+pub spec fn has_clipped_current(sensor: Sensor, plan: Plan, codes: Codes) -> Bool {
+  not plan.is_for_zero and any sample in 0..2 {
+    plan.settings.triggers[sample] is not none
+      and codes[sample] is not none
+      and not is_good(sensor, plan, codes, sample)
+  }
+}
+
 // Whether the sensor, carrying this current, gives this code.
 spec fn explains(sensor: Sensor, code: u16?, microamps: Int) -> Bool {
   code is some(n) and (n - sensor.zero_code) * sensor.microamps_per_code == microamps
@@ -101,10 +110,12 @@ pub fn reconstruct(sensor: Sensor, plan: Plan, codes: Codes) -> Reading {
   }
 }
 
-// Whether the samples show too much current in any wire. A clipped one can't be reported, but it
-// counts here, or the largest currents of all would go unnoticed.
+// Whether the samples show too much current in any wire. A clipped one could be of any size, so
+// it's over every limit.
 pub fn is_over_limit(sensor: Sensor, plan: Plan, codes: Codes, limit: CurrentLimit) -> Bool {
-  claim result or reconstruct(sensor, plan, codes).is_within(limit)
+  claim result
+    == (has_clipped_current(sensor, plan, codes)
+      or not reconstruct(sensor, plan, codes).is_within(limit))
   claim if plan.is_for_zero { not result }
 
   // It runs in an interrupt, in every period.
@@ -112,8 +123,13 @@ pub fn is_over_limit(sensor: Sensor, plan: Plan, codes: Codes, limit: CurrentLim
   claim never allocates
 
   if plan.is_for_zero { return false }
-  first = sensor.clipped_microamps(plan.settings.triggers[0], codes[0])
-  second = sensor.clipped_microamps(plan.settings.triggers[1], codes[1])
+  triggers = plan.settings.triggers
+  if sensor.is_clipped(triggers[0], codes[0]) or sensor.is_clipped(triggers[1], codes[1]) {
+    return true
+  }
+
+  first = sensor.microamps(triggers[0], codes[0])
+  second = sensor.microamps(triggers[1], codes[1])
   match (first, second) {
     (some(one_high), some(two_high)) =>
       one_high.abs() > limit or two_high.abs() > limit or (two_high - one_high).abs() > limit
@@ -146,13 +162,10 @@ type Sample = Int where -(1 << 47) <= it <= 1 << 47
 
 fn Sensor.microamps(self, trigger: u16?, converted: u16?) -> Sample? {
   code = try converted
-  if code == 0 or code >= @highest_code { return none }
-  @clipped_microamps(trigger, code)
+  if trigger is none or @is_clipped(trigger, code) { return none }
+  (Int(code) - Int(@zero_code)) * Int(@microamps_per_code)
 }
 
-// A clipped sample gives the current at its end of the converter's range.
-fn Sensor.clipped_microamps(self, trigger: u16?, converted: u16?) -> Sample? {
-  code = try converted
-  if trigger is none { return none }
-  (Int(min(code, @highest_code)) - Int(@zero_code)) * Int(@microamps_per_code)
+fn Sensor.is_clipped(self, trigger: u16?, converted: u16?) -> Bool {
+  trigger is not none and converted is some(code) and (code == 0 or code >= @highest_code)
 }

@@ -46,25 +46,35 @@ fn is_over_at(amplitude: u16, angle: u16, codes: Codes, limit: CurrentLimit) -> 
   is_over_limit(sensor_12_bit, plan, codes, limit)
 }
 
-test "the limit applies to each of the three currents, and a clipped one is at its end of the range" {
+test "the limit applies to each of the three currents" {
   (codes, largest): (Codes, Int) = each(
     ([2348, 2148], 3_000_000),
     ([1948, 1748], 3_000_000),
     ([2148, 1848], 3_000_000),
-    ([4095, 4095], 20_470_000),
-    ([65_535, none], 20_470_000),
-    ([none, 0], 20_480_000),
-    ([4095, 1948], 21_470_000),
-    ([0, 4095], 40_950_000),
+    ([4094, 4094], 20_460_000),
+    ([4094, none], 20_460_000),
+    ([none, 1], 20_470_000),
+    ([4094, 1948], 21_460_000),
+    ([1, 4094], 40_930_000),
   )
   expect is_over_at(0, 0, codes, largest - 1)
   expect not is_over_at(0, 0, codes, largest)
 }
 
+test "a clipped sample is over any limit, whatever the other is" (limit: CurrentLimit) {
+  clipped: u16? = each(0, 4095, 65_535)
+  other: u16? = each(none, 0, 1948, 4095)
+  expect is_over_at(0, 0, [clipped, other], limit)
+  expect is_over_at(0, 0, [other, clipped], limit)
+}
+
+test "missing samples are over no limit" { expect not is_over_at(0, 0, [none, none], 1) }
+
 test "with a window shut, the limit applies to the other sample alone" {
   (angle, codes): (u16, Codes) = each((0, [2148, 0]), (10_923, [4095, 1948]))
   expect is_over_at(65_535, angle, codes, 999_999)
   expect not is_over_at(65_535, angle, codes, 1_000_000)
+  expect is_over_at(65_535, angle, [codes[1], codes[0]], Int.max_value())
 }
 
 fn zero_plan(amplitude: u16 = 0) -> Plan {

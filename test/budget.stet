@@ -6,6 +6,7 @@ import monoshunt { Band, Bridge, Codes, Driver, Sensor, Settings, Timing }
 const budget_ns = 2500.0
 
 // Hardware that takes no time. Its codes depend on all of the settings, so no work can be skipped.
+// They're never clipped, since that would trip the limit.
 type Registers { periods: u32 = 0, mixed: u16 = 0 }
 
 Registers is Bridge {
@@ -19,7 +20,10 @@ Registers is Bridge {
     }
   }
 
-  fn codes(self) -> Codes { [@mixed >> 4, @mixed & 0xfff] }
+  fn codes(self) -> Codes {
+    [(@mixed >> 4).clamp(1, 4094), (@mixed & 0xfff).clamp(1, 4094)]
+  }
+
   fn period_number(self) -> u32 { @periods }
   fn enable(self) {}
   fn disable(self) {}
@@ -81,7 +85,7 @@ fn is_in_budget(
 fn is_fast_enough(band: Band?) -> Bool {
   sensor = Sensor { zero_code: 2048, highest_code: 4095, microamps_per_code: 10_000 }
 
-  // No codes can reach this limit, so the whole check is timed and never trips.
+  // Those codes can't reach this limit, so the whole check is timed and never trips.
   var driver =
     Driver(Timing(5000, 100, 250, 50), sensor, limit_microamps: 41_000_000, band_microamps: band)
   var registers = Registers {}
