@@ -1285,3 +1285,53 @@ test "a clipped sample of the zero is no overcurrent" {
   expect rig.next_reading_of(4095) == :unmeasured
   expect rig.driver.state == :running and rig.driver.zero_code() == 2048
 }
+
+test "requests that have no room cost no readings" {
+  var rig = drifted_rig(), never_asks = drifted_rig()
+  never_asks.drive(amplitude: 60_000)
+  usual = never_asks.loaded_settings()
+  expect usual.triggers == [235, 295]
+
+  rig.drive(measure_zero: true, amplitude: 60_000)
+  expect rig.read_and_drive(measure_zero: true, amplitude: 60_000) == :unmeasured
+  rig.board.motor.amps = [2.0, -0.5, -1.5]
+  for _ in 0..10 {
+    expect rig.read_and_drive(measure_zero: true, amplitude: 60_000) == drifted_reading
+    expect rig.loaded_settings() == usual
+    expect rig.driver.zero_code() == 2048
+  }
+
+  rig.board.motor.amps = [-10.0, 20.0, -10.0]
+  rig.expect_overcurrent()
+}
+
+test "at 50 kHz a request has no room at zero voltage, and isn't kept for a voltage that has" {
+  var rig = drifted_rig(period: 400)
+  rig.drive(measure_zero: true, amplitude: 0, angle: 0)
+  expect rig.loaded_settings().triggers == [85, 145]
+
+  expect rig.read_and_drive() == :unmeasured
+  expect rig.loaded_settings().triggers is [some(_), some(_)]
+  rig.board.motor.amps = [2.0, -0.5, -1.5]
+
+  expect rig.read_and_drive(measure_zero: true) == drifted_reading
+  expect rig.loaded_settings().triggers == [390, none]
+
+  expect rig.read_and_drive() == drifted_reading
+  expect rig.driver.zero_code() == 2048
+  expect rig.read_and_drive() == :unmeasured
+  expect rig.driver.zero_code() == 2068
+}
+
+test "a request with no room and one window open reads a current, and not a zero" {
+  var rig = banded_rig()
+  expected = Currents { a: 1_000_000, b: -500_000, c: -500_000 }
+  with Bridge = edit rig.board {
+    rig.driver.set_voltage(65_535, 0, expected, measure_zero: true)
+  }
+
+  expect rig.loaded_settings().triggers == [457, none]
+  expect rig.next_reading() == :unmeasured
+  expect rig.next_reading_of(2268) == :only_one(:a, 2_200_000)
+  expect rig.driver.zero_code() == 2048
+}
