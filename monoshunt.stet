@@ -437,6 +437,15 @@ pub fn Driver.set_voltage(
 
   claim before Bridge.load(sent) { sent == planned.settings }
 
+  // A voltage is planned just as if it hadn't asked for the zero, unless its period samples that.
+  claim if succeeds and @loaded != usual {
+    measure_zero
+      and @loaded is some(latest)
+      and latest.is_for_zero
+      and latest.settings.triggers[0] is some(at)
+      and latest.settings.is_idle(@timing, at)
+  }
+
   // Asking for the zero moves no edge. It's sampled as the period ends, whenever that's in quiet.
   claim before Bridge.load(sent) { sent.legs == usual.settings.legs }
   claim before Bridge.load(sent) {

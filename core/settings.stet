@@ -106,12 +106,13 @@ pub spec fn Plan.is_steady(self, timing: Timing, trigger: Int, is_middle_high: B
     }
 }
 
-// Whether the switches are safe, and every sample that's triggered is a good one.
+// Whether the switches are safe, and every sample that's triggered is a good one. A plan only gives
+// up its currents for a sample of the zero.
 pub spec fn Plan.is_sound(self, timing: Timing) -> Bool {
   [first, second] = @settings.triggers
   @settings.is_safe(timing)
     and if @is_for_zero {
-      (if first is some(at) { @settings.is_idle(timing, at) } else { true }) and second is none
+      first is some(at) and @settings.is_idle(timing, at) and second is none
     } else {
       (if first is some(at) { @is_steady(timing, at, false) } else { true })
         and (if second is some(at) { @is_steady(timing, at, true) } else { true })
