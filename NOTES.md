@@ -1,7 +1,7 @@
 # Notes
 
 ## Open questions
-**How should a pump that stays near full voltage get its zero?** The ticket lets any voltage ask, and samples just before the period ends. But a long pulse is then still on, or the sensor is still ringing from it, and that code would put amps of error into every later reading. Rule 4 forbids such a sample, and rule 10 forbids making room for it. So that period has no trigger, its reading is still `:unmeasured`, and the zero stays. With README.md's timing this begins at about 84% of full amplitude, or 80% with a band. For now the caller has to lower the voltage for the period that asks. The owner may prefer that such a period measure the currents, or that the driver say that it found no room.
+None.
 
 ## Rules that must always hold
 1. The two switches on one wire are never on together, and always have the required pause between them, even from one period into the next.
@@ -16,6 +16,7 @@
 10. Asking for the zero moves no switch's edge in that period, with a band or without.
 11. The zero changes only to a code that was sampled for it.
 12. A driver that's never asked for the zero keeps the one that it was made with, and every period measures the currents as the other rules say.
+13. Asking for the zero costs a period's currents only if that period samples the zero.
 
 ## Other rules
 - The hardware is a 16-bit timer with its own edges for each of the six switches, a sensor in the DC link, and a latch that holds the switches off.
@@ -30,8 +31,9 @@
 - With none expected, each wire's current is the last that was reported for it, also by a reading of one wire. It's 0 until there's one, and again once eight readings in a row have gone without that wire. An `:unmeasured` reading is one of those. A stop or a fault forgets them all.
 - A corrected length below 0, or above the span, is cut to that end, and the other wires keep theirs. The driver says whether a pulse of its latest voltage was cut, and says no unless it's running.
 - Windows, readings and the limit go by the corrected pulses. Equal ones may rank either way.
-- A voltage may ask that its period measure the zero in place of the currents. That period has just the first trigger, one sample time before it ends. It has none unless all three low switches are on from a settling time before that, going by the corrected and shifted pulses.
-- That period's reading is `:unmeasured`, and its sample never trips the limit. At that reading the code becomes the zero, for later readings and the limit. A clipped, missing or untriggered one leaves the zero as it was, and isn't a fault. The sensor's scale and highest code never change, nor do currents that were already reported.
+- A voltage may ask that its period measure the zero in place of the currents. That period has just the first trigger, one sample time before it ends. There's room for it only if all three low switches are on from a settling time before that, going by the corrected and shifted pulses.
+- A voltage whose request has no room is just as if it hadn't asked: the same triggers, reading and limit, and the same currents remembered for a band. The request isn't kept for a later voltage.
+- A period that samples the zero reads `:unmeasured`, and its sample never trips the limit. At that reading the code becomes the zero, for later readings and the limit. A clipped or missing one leaves the zero as it was, and isn't a fault. The sensor's scale and highest code never change, nor do currents that were already reported.
 - A request goes with its voltage, even the first. So it's repeated in a period with no new voltage, and is lost if that voltage is replaced before it runs. A stop or a fault drops one that hasn't been read, and keeps a zero that has.
 - A period's calls may take 800 instructions in all.
 - Currents are as they were at the samples, switching ripple included, and not the period's mean. The two samples are a window apart, and the third current is worked out from them.

@@ -45,10 +45,10 @@ fn main() {
 - **One driver** runs each board. It can't be copied, and it must be stopped before it's replaced. To change its timing or its sensor, `stop` it and then make another.
 - **Each period,** call `read_currents` and then `set_voltage`. Both have to be done before the period ends. The voltage takes effect in the next period, and its currents are read in the one after.
 - **The first voltage** after `start` may be set there too, or at any other moment, as from start-up code with interrupts masked. One period may end during that call. An interrupt that was waiting is then handled as usual, and reads `:unmeasured`. It may have begun late, and if its `set_voltage` ends in the next period, that's a missed period. So if you can, have start-up code discard a waiting period interrupt just before `set_voltage`, and unmask straight after.
-- **A reading** has all three currents whenever both windows are open and neither sample is clipped, unless its period was for the zero. A window is the dead, settling and sample times together. Up to a sixteenth of the period less its dead time, it opens at every voltage, if the driver has no band. A longer one can shut near full voltage, and that period then gives one wire's current.
+- **A reading** has all three currents whenever both windows are open and neither sample is clipped, unless its period sampled the zero. A window is the dead, settling and sample times together. Up to a sixteenth of the period less its dead time, it opens at every voltage, if the driver has no band. A longer one can shut near full voltage, and that period then gives one wire's current.
 - **The current limit** is optional. The board's own trip sees only what the sensor carries, which is never the middle wire's current, so that wire can reach twice the board's trip. With a limit, `read_currents` sets the latch and fails with `:overcurrent` if any current in the reading is larger, in either direction. Exactly the limit is allowed.
 - **A clipped sample of a current is an overcurrent too,** for a driver with a limit, since nobody can tell how large that current is. So such a driver trips at the converter's range, if that comes before its limit. With the sensor above, that's at 20.47 A one way and 20.48 A the other. A driver with no limit just leaves the sample out.
-- **The limit can't see** the other two wires when a window is shut, any wire when both are or when the zero is asked for, or anything before the next reading. The board's trip is still needed.
+- **The limit can't see** the other two wires when a window is shut, any wire when both are or when the zero is sampled, or anything before the next reading. The board's trip is still needed.
 - **Faults** are an overcurrent and a missed period. Either turns all six switches off, and calls fail until you call `clear_fault` and then `start`. `on_overcurrent` needs no driver, so its interrupt may cut into any other call.
 
 ## Making up the dead time
@@ -90,7 +90,7 @@ The sensor carries nothing once the pulses are over, so that period has a single
 
 - **The zero comes from one sample, noise included.** Nothing is averaged, and any code that isn't clipped is believed. A clipped or missing one leaves the zero as it was, and isn't a fault.
 - **The limit sees nothing in that period,** so only the board's trip watches its currents. The converter's range also moves with the zero: at a zero of 3,500, the sensor above clips at 5.95 A one way, and a driver with a limit trips there.
-- **Near full voltage the zero can't be measured.** Every wire has to be low for the period's last settling and sample times, or the sample would be of a current or of ringing. If one isn't, the period has no trigger. Its reading is still `:unmeasured`, the zero stays, and nothing else tells you. With the timing above, there's room at every angle up to an amplitude of 55,000, or 52,000 with a band, so lower the voltage that asks to that.
+- **Near full voltage the zero can't be measured.** Every wire has to be low for the period's last settling and sample times, or the sample would be of a current or of ringing. If one isn't, the voltage is just as if it hadn't asked: its currents are measured and limited as usual, the zero stays, and the request isn't kept for a later voltage. With the timing above, there's room at every angle up to an amplitude of 55,000, or 52,000 with a band, so lower the voltage that asks to that.
 - **A period of under eight windows can lack room at low voltage too,** where the pulses are shifted furthest. With the window above at 50 kHz, there's none at zero voltage, and there is from an amplitude of 5,000 to 30,000 without a band. Try your own timing on the simulated board.
 - **A request goes with its voltage,** which may be the first. A period with no new voltage repeats it. A voltage that's replaced in its own period takes its request with it, so if start-up code asks, have an interrupt that was waiting ask too.
 - **A stop or a fault** drops a request that hasn't been read. A zero that has been measured outlasts both.
@@ -107,7 +107,7 @@ These hold for every timing, voltage, angle, band, expected current and request 
 - **Shifting** keeps each pulse's length exactly.
 - **Windows.** The converter is triggered only where no switch moves, from a settling time before the sample until it ends. The currents get both samples, one window apart, whenever the middle pulse is at least a window long, and at least a window shorter than the span. With a band, the longest pulse also has to be at least two windows long, and the shortest at least two shorter than the span.
 - **Readings.** A reported current is that wire's true one, in the period that has just ended. It comes only from samples that were triggered and weren't clipped, in a period when the switches were never held off. From the period after that of the first voltage, every such sample of a current is reported, unless the call fails.
-- **Asking for the zero** moves no edge in that period, with a band or without. Its reading is unmeasured, and never trips the limit. The zero is sampled if every wire is low for the period's last settling and sample times, and otherwise nothing is. Which voltages leave that room is only tested.
+- **Asking for the zero** moves no edge in that period, with a band or without. The zero is sampled if every wire is low for the period's last settling and sample times. That period's reading is unmeasured, and never trips the limit. Otherwise the voltage is planned just as if it hadn't asked, and so costs no currents. Which voltages leave that room is only tested.
 - **The zero** becomes that sample's code, unless it's clipped or missing. That's the board's true zero, whatever the currents. Nothing else changes the zero, and the sensor's scale and highest code never change. A stop or a fault drops a request and keeps the zero.
 - **The latch.** Once it's set, the switches stay off until `clear_fault` and then `start`. `start`, `clear_fault`, `read_currents` and `set_voltage` succeed only if they've seen it clear. For `read_currents`, that's proved only from the second period after that of the first voltage, when currents begin to arrive.
 - **Faults.** A call that sees the latch set, or finds the timer in the wrong period, disables the switches and leaves the driver in a fault. `start`, `read_currents` and `set_voltage` then fail with that `Problem`, until `clear_fault` ends it.

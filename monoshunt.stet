@@ -405,7 +405,7 @@ pub fn Driver.read_currents(edit self) -> Reading fails Problem uses Bridge {
 // it reported.
 //
 // With `measure_zero`, this voltage's period samples the sensor's zero in place of the currents. If
-// its pulses end too late for that, as they do near full voltage, it samples nothing.
+// its pulses end too late for that, as they do near full voltage, it's just as if it hadn't asked.
 pub fn Driver.set_voltage(
   edit self,
   amplitude: Amplitude,
@@ -450,13 +450,10 @@ pub fn Driver.set_voltage(
   claim before Bridge.load(sent) { sent.legs == usual.settings.legs }
   claim before Bridge.load(sent) {
     at = old @timing.period - old @timing.sample_time
-    if measure_zero {
-      sent.triggers[1] is none
-        and if sent.is_idle(old @timing, at) {
-          sent.triggers[0] == u16(at)
-        } else {
-          sent.triggers[0] is none
-        }
+    if measure_zero and sent.is_idle(old @timing, at) {
+      sent.triggers[0] == u16(at) and sent.triggers[1] is none
+    } else {
+      sent == usual.settings
     }
   }
 

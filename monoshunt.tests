@@ -1130,7 +1130,7 @@ test "readings that were for the zero count toward the eight" {
   }
 }
 
-test "near full voltage a request samples nothing, and the zero stays" {
+test "near full voltage a request samples the currents, and the zero stays" {
   (amplitude, zero) = each((u16(55_000), 2068), (55_200, 2048), (60_000, 2048), (65_535, 2048))
   var rig = drifted_rig()
   rig.begin()
@@ -1138,7 +1138,7 @@ test "near full voltage a request samples nothing, and the zero stays" {
     expect rig.read_and_drive(asks, amplitude) == drifted_reading
   }
 
-  expect rig.read_and_drive() == :unmeasured
+  expect rig.read_and_drive() == if zero == 2068 { :unmeasured } else { drifted_reading }
   expect rig.driver.zero_code() == zero
   expect rig.read_and_drive() == if zero == 2068 { true_reading } else { drifted_reading }
 }
@@ -1156,7 +1156,7 @@ fn Rig.next_switches(self) -> List<[Side; 3]> {
 type Voltage { amplitude: Amplitude, angle: Angle, expected: Currents, asks: Bool }
 
 // What the plain version takes a period's samples to be of.
-type Sampled = currents | zero | nothing
+type Sampled = currents | zero
 
 // A period with no voltage repeats the one before.
 test "however requests come, no edge moves, and only a settled sample changes the zero" (
@@ -1175,7 +1175,7 @@ test "however requests come, no edge moves, and only a settled sample changes th
   for voltage in voltages + [none, none] {
     (drifted, exact) = (never_asks.next_reading(), measured.next_reading())
     expect rig.next_reading()
-      == if running != :currents { :unmeasured } else if zero == 2048 { drifted } else { exact }
+      == if running == :zero { :unmeasured } else if zero == 2048 { drifted } else { exact }
     if running == :zero { zero = 2068 }
     expect rig.driver.zero_code() == zero and never_asks.driver.zero_code() == 2048
 
@@ -1193,7 +1193,7 @@ test "however requests come, no edge moves, and only a settled sample changes th
 
     // Settling and sampling take 40 ticks.
     has_room = switches.last_items(40).all(sides => sides == [:low, :low, :low])
-    waiting = if not asks { :currents } else if has_room { :zero } else { :nothing }
+    waiting = if asks and has_room { :zero } else { :currents }
   }
 }
 
@@ -1334,4 +1334,14 @@ test "a request with no room and one window open reads a current, and not a zero
   expect rig.next_reading() == :unmeasured
   expect rig.next_reading_of(2268) == :only_one(:a, 2_200_000)
   expect rig.driver.zero_code() == 2048
+}
+
+test "requests that have no room leave a band the currents that it remembers" {
+  var rig = drifted_rig(band: 200_000), plain = drifted_rig()
+  [a, b, c] = plain.lengths_for(60_000, angle: 5461)
+  rig.begin()
+  for _ in 0..12 {
+    expect rig.read_and_drive(measure_zero: true, amplitude: 60_000) == drifted_reading
+    expect rig.next_lengths() == [a + 20, b - 20, c - 20]
+  }
 }

@@ -94,7 +94,7 @@ test "a sample of the zero replaces it, unless it's clipped or missing" {
     == Sensor { ..sensor_12_bit, zero_code }
 }
 
-test "neither a current's code nor a stale one becomes the zero" {
+test "a current's code never becomes the zero, even after a request that had no room" {
   plan = each(settings.plan(Timing(5000, 100, 250, 50), 0, 0), zero_plan(65_535))
   expect recalibrate(sensor_12_bit, plan, [2068, 2068]) == sensor_12_bit
 }

@@ -180,11 +180,12 @@ pub fn plan(
 }
 
 // The same pulses, with a sample of the sensor's zero in place of the currents'. Pulses that end
-// too late leave no room for it, and then nothing is sampled.
+// too late leave no room for it, and then the plan stays as it is.
 pub fn Plan.for_zero(self, timing: Timing) -> Plan {
-  claim result.is_for_zero and result.is_cut == @is_cut
+  claim result.is_for_zero or result == self
+  claim result.is_cut == @is_cut
   claim result.settings.legs == @settings.legs and result.settings.period == @settings.period
-  claim if @settings.is_safe(timing) { result.is_sound(timing) }
+  claim if @is_sound(timing) { result.is_sound(timing) }
 
   // It runs in an interrupt.
   claim terminates
@@ -194,8 +195,8 @@ pub fn Plan.for_zero(self, timing: Timing) -> Plan {
   [a, b, c] = @settings.legs
   settled = Int(max(a.low_on, max(b.low_on, c.low_on))) + timing.settle_time
   at = timing.period - timing.sample_time
-  trigger: u16? = if settled <= at { u16(at) } else { none }
-  Plan { ..self, settings: Settings { ..@settings, triggers: [trigger, none] }, is_for_zero: true }
+  if settled > at { return self }
+  Plan { ..self, settings: Settings { ..@settings, triggers: [u16(at), none] }, is_for_zero: true }
 }
 
 fn leg_for(timing: Timing, pulse: Pulse) -> Leg {

@@ -90,20 +90,22 @@ test "the zero is sampled as the period ends, and no edge moves for it" {
 
 test "the zero is sampled only if the last switch to move has a whole settling time" {
   timing = pump_timing()
-  (added, low_on, trigger): (Corrections, u16, u16?) =
-    each(([0, 0, 0], 960, 990), ([1, 0, 0], 961, none))
-  settings = plan(timing, 55_000, 5461, added).for_zero(timing).settings
-  expect settings.leg(:a).low_on == low_on
-  expect settings.triggers == [trigger, none]
+  fits = plan(timing, 55_000, 5461, [0, 0, 0])
+  expect fits.settings.leg(:a).low_on == 960
+  expect fits.for_zero(timing).settings.triggers == [990, none]
+
+  too_late = plan(timing, 55_000, 5461, [1, 0, 0])
+  expect too_late.settings.leg(:a).low_on == 961
+  expect too_late.for_zero(timing) == too_late
 }
 
 test "a shorter pulse that's shifted to end last can leave the zero no room" {
   (period, amplitude, angle, last): (Int, u16, u16, Wire) =
     each((1000, 61_000, 10_922, :b), (260, 0, 0, :c))
   timing = pump_timing(period)
-  settings = plan(timing, amplitude, angle).for_zero(timing).settings
-  expect Wire.all.filter(wire => settings.leg(wire).low_on > period - 40) == [last]
-  expect settings.triggers == [none, none]
+  usual = plan(timing, amplitude, angle)
+  expect Wire.all.filter(wire => usual.settings.leg(wire).low_on > period - 40) == [last]
+  expect usual.for_zero(timing) == usual
 }
 
 test "the zero has room at every angle up to 55,000, or 52,000 with any corrections" {
