@@ -33,6 +33,7 @@ None.
 - Windows, readings and the limit go by the corrected pulses. Equal ones may rank either way.
 - A voltage may ask that its period measure the zero in place of the currents. That period has just the first trigger, one sample time before it ends. There's room for it only if all three low switches are on from a settling time before that, going by the corrected and shifted pulses.
 - A voltage whose request has no room is just as if it hadn't asked: the same triggers, reading and limit, and the same currents remembered for a band. The request isn't kept for a later voltage.
+- The driver says whether its latest voltage's period samples the zero, and says no unless it's running. A yes doesn't say that the sample will be good, or will be read.
 - A period that samples the zero reads `:unmeasured`, and its sample never trips the limit. At that reading the code becomes the zero, for later readings and the limit. A clipped or missing one leaves the zero as it was, and isn't a fault. The sensor's scale and highest code never change, nor do currents that were already reported.
 - A request goes with its voltage, even the first. So it's repeated in a period with no new voltage, and is lost if that voltage is replaced before it runs. A stop or a fault drops one that hasn't been read, and keeps a zero that has.
 - A period's calls may take 800 instructions in all.

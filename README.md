@@ -80,20 +80,26 @@ Before shifting, each pulse is lengthened by the dead time times its wire's curr
 The sensor's zero drifts as the board warms up, and 20 codes of drift put a false 0.2 A on two wires. Now and then, ask that a voltage's period measure the zero in place of the currents:
 
 ```stet
-driver.set_voltage(amplitude, angle, measure_zero: true)
+var wants_zero = true  // Set this again whenever a new zero is due.
+
+// In each period. Not every voltage has room, so keep asking until the answer is yes.
+driver.set_voltage(amplitude, angle, measure_zero: wants_zero)
+if driver.samples_zero() { wants_zero = false }
 
 // At any time. It's the code that the driver was made with, until a zero has been measured.
 zero = driver.zero_code()
 ```
 
-The sensor carries nothing once the pulses are over, so that period has a single trigger, one sample time before it ends. No switch's edge moves. Its reading, two periods after you ask, is `:unmeasured`, and counts as one of a band's eight. From that reading on, the sample's code is the zero for readings and for the limit.
+`samples_zero` says whether the latest voltage's period samples the zero, and is false unless the driver is running. A request that has no room costs nothing.
+
+The sensor carries nothing once the pulses are over, so a period that samples the zero has a single trigger, one sample time before it ends. No switch's edge moves. Its reading, two periods after you ask, is `:unmeasured`, and counts as one of a band's eight. From that reading on, the sample's code is the zero for readings and for the limit.
 
 - **The zero comes from one sample, noise included.** Nothing is averaged, and any code that isn't clipped is believed. A clipped or missing one leaves the zero as it was, and isn't a fault.
 - **The limit sees nothing in that period,** so only the board's trip watches its currents. The converter's range also moves with the zero: at a zero of 3,500, the sensor above clips at 5.95 A one way, and a driver with a limit trips there.
-- **Near full voltage the zero can't be measured.** Every wire has to be low for the period's last settling and sample times, or the sample would be of a current or of ringing. If one isn't, the voltage is just as if it hadn't asked: its currents are measured and limited as usual, the zero stays, and the request isn't kept for a later voltage. With the timing above, there's room at every angle up to an amplitude of 55,000, or 52,000 with a band, so lower the voltage that asks to that.
+- **Near full voltage the zero can't be measured.** Every wire has to be low for the period's last settling and sample times, or the sample would be of a current or of ringing. If one isn't, the voltage is just as if it hadn't asked: its currents are measured and limited as usual, the zero stays, and the request isn't kept for a later voltage. With the timing above, there's room at every angle up to an amplitude of 55,000, or 52,000 with a band, and above that only at some angles. If the answer stays no, lower the voltage that asks.
 - **A period of under eight windows can lack room at low voltage too,** where the pulses are shifted furthest. With the window above at 50 kHz, there's none at zero voltage, and there is from an amplitude of 5,000 to 30,000 without a band. Try your own timing on the simulated board.
-- **A request goes with its voltage,** which may be the first. A period with no new voltage repeats it. A voltage that's replaced in its own period takes its request with it, so if start-up code asks, have an interrupt that was waiting ask too.
-- **A stop or a fault** drops a request that hasn't been read. A zero that has been measured outlasts both.
+- **A request goes with its voltage,** which may be the first. A period with no new voltage repeats it. A voltage that's replaced in its own period takes its request with it, so if start-up code asks, have an interrupt that was waiting ask too, even if the answer was yes.
+- **A stop or a fault** drops a request that hasn't been read, even after a yes, so ask again when you restart. A zero that has been measured outlasts both.
 
 ## What's proved
 
@@ -107,7 +113,7 @@ These hold for every timing, voltage, angle, band, expected current and request 
 - **Shifting** keeps each pulse's length exactly.
 - **Windows.** The converter is triggered only where no switch moves, from a settling time before the sample until it ends. The currents get both samples, one window apart, whenever the middle pulse is at least a window long, and at least a window shorter than the span. With a band, the longest pulse also has to be at least two windows long, and the shortest at least two shorter than the span.
 - **Readings.** A reported current is that wire's true one, in the period that has just ended. It comes only from samples that were triggered and weren't clipped, in a period when the switches were never held off. From the period after that of the first voltage, every such sample of a current is reported, unless the call fails.
-- **Asking for the zero** moves no edge in that period, with a band or without. The zero is sampled if every wire is low for the period's last settling and sample times. That period's reading is unmeasured, and never trips the limit. Otherwise the voltage is planned just as if it hadn't asked, and so costs no currents. Which voltages leave that room is only tested.
+- **Asking for the zero** moves no edge in that period, with a band or without. The zero is sampled if every wire is low for the period's last settling and sample times. That period's reading is unmeasured, and never trips the limit. Otherwise the voltage is planned just as if it hadn't asked, and so costs no currents. `samples_zero` says which it was. Which voltages leave that room is only tested.
 - **The zero** becomes that sample's code, unless it's clipped or missing. That's the board's true zero, whatever the currents. Nothing else changes the zero, and the sensor's scale and highest code never change. A stop or a fault drops a request and keeps the zero.
 - **The latch.** Once it's set, the switches stay off until `clear_fault` and then `start`. `start`, `clear_fault`, `read_currents` and `set_voltage` succeed only if they've seen it clear. For `read_currents`, that's proved only from the second period after that of the first voltage, when currents begin to arrive.
 - **Faults.** A call that sees the latch set, or finds the timer in the wrong period, disables the switches and leaves the driver in a fault. `start`, `read_currents` and `set_voltage` then fail with that `Problem`, until `clear_fault` ends it.

@@ -182,7 +182,8 @@ pub unique type Driver {
       problem == :missed_deadline or is_latch_known_set()
     }
   }
-  claim every pub method except [amplitude_for, stop, was_cut, zero_code] {  // Those can't fail.
+  claim every pub method except [amplitude_for, stop, was_cut, samples_zero, zero_code] {
+    // Those can't fail.
     (fails Problem.overcurrent) == (fails and @state == :faulted(:overcurrent))
       and (fails Problem.missed_deadline) == (fails and @state == :faulted(:missed_deadline))
   }
@@ -406,6 +407,7 @@ pub fn Driver.read_currents(edit self) -> Reading fails Problem uses Bridge {
 //
 // With `measure_zero`, this voltage's period samples the sensor's zero in place of the currents. If
 // its pulses end too late for that, as they do near full voltage, it's just as if it hadn't asked.
+// `samples_zero` says which.
 pub fn Driver.set_voltage(
   edit self,
   amplitude: Amplitude,
@@ -455,6 +457,12 @@ pub fn Driver.set_voltage(
     } else {
       sent == usual.settings
     }
+  }
+
+  // The caller is told which it was.
+  claim if succeeds {
+    at = @timing.period - @timing.sample_time
+    @samples_zero() == (measure_zero and usual.settings.is_idle(@timing, at))
   }
 
   claim if not measure_zero and not (old self).is_asked_for_zero() { not @is_asked_for_zero() }
@@ -537,6 +545,14 @@ pub fn Driver.was_cut(self) -> Bool {
   claim result == (@state == :running and @loaded is some(latest) and latest.is_cut)
 
   @loaded is some(plan) and plan.is_cut
+}
+
+// Whether the latest voltage's period samples the zero, because it asked to and had room. It's
+// false unless the driver is running.
+pub fn Driver.samples_zero(self) -> Bool {
+  claim result == (@state == :running and @loaded is some(latest) and latest.is_for_zero)
+
+  @loaded is some(plan) and plan.is_for_zero
 }
 
 // The code that's taken to mean no current. It's the sensor's own until a zero has been measured.

@@ -1178,6 +1178,7 @@ test "however requests come, no edge moves, and only a settled sample changes th
       == if running == :zero { :unmeasured } else if zero == 2048 { drifted } else { exact }
     if running == :zero { zero = 2068 }
     expect rig.driver.zero_code() == zero and never_asks.driver.zero_code() == 2048
+    expect rig.driver.samples_zero() == (waiting == :zero)
 
     running = waiting
     Voltage { amplitude, angle, expected, asks } = voltage else continue
@@ -1194,6 +1195,7 @@ test "however requests come, no edge moves, and only a settled sample changes th
     // Settling and sampling take 40 ticks.
     has_room = switches.last_items(40).all(sides => sides == [:low, :low, :low])
     waiting = if asks and has_room { :zero } else { :currents }
+    expect rig.driver.samples_zero() == (waiting == :zero)
   }
 }
 
@@ -1297,7 +1299,7 @@ test "requests that have no room cost no readings" {
   rig.board.motor.amps = [2.0, -0.5, -1.5]
   for _ in 0..10 {
     expect rig.read_and_drive(measure_zero: true, amplitude: 60_000) == drifted_reading
-    expect rig.loaded_settings() == usual
+    expect rig.loaded_settings() == usual and not rig.driver.samples_zero()
     expect rig.driver.zero_code() == 2048
   }
 
@@ -1308,17 +1310,17 @@ test "requests that have no room cost no readings" {
 test "at 50 kHz a request has no room at zero voltage, and isn't kept for a voltage that has" {
   var rig = drifted_rig(period: 400)
   rig.drive(measure_zero: true, amplitude: 0, angle: 0)
-  expect rig.loaded_settings().triggers == [85, 145]
+  expect rig.loaded_settings().triggers == [85, 145] and not rig.driver.samples_zero()
 
   expect rig.read_and_drive() == :unmeasured
-  expect rig.loaded_settings().triggers is [some(_), some(_)]
+  expect rig.loaded_settings().triggers is [some(_), some(_)] and not rig.driver.samples_zero()
   rig.board.motor.amps = [2.0, -0.5, -1.5]
 
   expect rig.read_and_drive(measure_zero: true) == drifted_reading
-  expect rig.loaded_settings().triggers == [390, none]
+  expect rig.loaded_settings().triggers == [390, none] and rig.driver.samples_zero()
 
   expect rig.read_and_drive() == drifted_reading
-  expect rig.driver.zero_code() == 2048
+  expect rig.driver.zero_code() == 2048 and not rig.driver.samples_zero()
   expect rig.read_and_drive() == :unmeasured
   expect rig.driver.zero_code() == 2068
 }
@@ -1330,7 +1332,7 @@ test "a request with no room and one window open reads a current, and not a zero
     rig.driver.set_voltage(65_535, 0, expected, measure_zero: true)
   }
 
-  expect rig.loaded_settings().triggers == [457, none]
+  expect rig.loaded_settings().triggers == [457, none] and not rig.driver.samples_zero()
   expect rig.next_reading() == :unmeasured
   expect rig.next_reading_of(2268) == :only_one(:a, 2_200_000)
   expect rig.driver.zero_code() == 2048
@@ -1344,4 +1346,37 @@ test "requests that have no room leave a band the currents that it remembers" {
     expect rig.read_and_drive(measure_zero: true, amplitude: 60_000) == drifted_reading
     expect rig.next_lengths() == [a + 20, b - 20, c - 20]
   }
+}
+
+test "only a running driver says that it samples the zero" {
+  var rig = drifted_rig(period: 400)
+  expect not rig.driver.samples_zero()
+  rig.drive(measure_zero: true)
+  expect rig.driver.samples_zero()
+  match each(Problem.all) {
+    :not_started => rig.stop()
+    :overcurrent => rig.trip()
+    :missed_deadline => _ = rig.finish_period()
+  }
+
+  expect rig.next_reading() fails _
+  expect not rig.driver.samples_zero()
+  rig.clear_fault()
+  rig.start()
+  expect not rig.driver.samples_zero()
+}
+
+test "a caller that keeps asking until the answer is yes gets the zero, for one period's currents" {
+  var rig = drifted_rig(), wants_zero = true, readings = List<Reading>()
+  rig.begin()
+  for step in 0..40 {
+    readings.push(rig.next_reading())
+    rig.drive(measure_zero: wants_zero, amplitude: 60_000, angle: u16(5461 + step * 200))
+    if rig.driver.samples_zero() { wants_zero = false }
+  }
+
+  at = try readings.find(:unmeasured)
+  expect at > 2 and readings[..at].all(reading => reading == drifted_reading)
+  expect readings[at + 1..].all(reading => reading == true_reading)
+  expect rig.driver.zero_code() == 2068
 }

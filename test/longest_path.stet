@@ -6,13 +6,14 @@
 import exec
 import io
 
-// A period's five calls and an overcurrent may take 800 instructions. That's a sixth of a period
+// A period's six calls and an overcurrent may take 800 instructions. That's a sixth of a period
 // at 20 kHz, on a processor that runs 100 million a second.
 table Call       | limit: Int {
   amplitude_for  | 50
-  read_currents  | 280
+  read_currents  | 270
   set_voltage    | 440
   was_cut        | 10
+  samples_zero   | 10
   zero_code      | 10
   on_overcurrent | 10
   start          | 50

@@ -33,6 +33,7 @@ pub type Firmware {
   reading: Reading,
   amplitude: Amplitude?,
   is_cut: Bool,
+  samples_zero: Bool,
   zero_code: u16,
   problem: Problem?,
 }
@@ -69,6 +70,12 @@ export fn Firmware.was_cut(edit self) {
   claim never allocates
 
   @is_cut = @driver.was_cut()
+}
+
+export fn Firmware.samples_zero(edit self) {
+  claim never allocates
+
+  @samples_zero = @driver.samples_zero()
 }
 
 export fn Firmware.zero_code(edit self) {
