@@ -1,6 +1,6 @@
 import sim
 import tasks
-import ./monoshunt { Leg }
+import ./monoshunt { Angle, Driver, Leg }
 
 // Its currents hardly change, so the codes are exact.
 fn steady_board(amps: [F64; 3]) -> Board {
@@ -80,4 +80,60 @@ test "setting the latch answers an overcurrent that's waiting" {
   board.run_tick()
   with Bridge = edit board { Bridge.trip() }
   expect board.run_until_interrupt() == :period_started
+}
+
+// What the default motor did under a steady voltage. Its angles are in degrees.
+type Run {
+  peak_amps: F64 = 0.0,
+  furthest_turn: F64 = 0.0,
+  last_angle: F64 = 0.0,
+  last_period_amps: [F64; 3] = [0.0; 3],
+}
+
+// Runs README.md's driver and board, with this timing. A fault fails the test.
+fn run_steadily(timing: Timing, millivolts: u32, angle: Angle, milliseconds: Int) -> Run {
+  sensor = Sensor { zero_code: 2048, highest_code: 4095, microamps_per_code: 10_000 }
+  var board = Board(Hardware { timing, sensor, ticks_per_second: 20e6 }), run = Run {}
+  var driver = Driver(timing, sensor, limit_microamps: 12_000_000)
+  amplitude = driver.amplitude_for(millivolts, 325_000) else panic("it's in the supply's reach")
+  with Bridge = edit board { driver.start() }
+  for _ in 0..(milliseconds * 20_000).ceil_div(timing.period) {
+    with Bridge = edit board {
+      _ = driver.read_currents()
+      driver.set_voltage(amplitude, angle)
+    }
+
+    run.last_period_amps = [0.0; 3]
+    for _ in 0..timing.period {
+      board.run_tick()
+      run.last_angle = board.motor.angle.to_degrees()
+      run.furthest_turn = max(run.furthest_turn, run.last_angle.abs())
+      for wire, amps in board.motor.amps {
+        run.peak_amps = max(run.peak_amps, amps.abs())
+        run.last_period_amps[wire] += amps / F64(timing.period)
+      }
+    }
+
+    expect not board.is_overcurrent_pending
+  }
+
+  run
+}
+
+test "at a low switching frequency, 30 V turns the rotor to its angle and holds it there" {
+  set_time_limit(120s)
+  timing = Timing(each(16_000, 20_000, 40_000, 65_535), 20, 30, 10)
+  run = run_steadily(timing, 30_000, 5461, milliseconds: 1000)
+  expect run.peak_amps <= 6.0
+  expect (run.last_angle - 30.0).abs() <= 1.0
+  expect 3.6 <= run.last_period_amps[0] <= 3.8
+  expect -3.8 <= run.last_period_amps[2] <= -3.6
+}
+
+test "at zero voltage the rotor stays where it is" {
+  set_time_limit(120s)
+  timing = Timing(each(400, 1000, 40_000, 65_535), 20, 30, 10)
+  run = run_steadily(timing, 0, 0, milliseconds: 1000)
+  expect run.furthest_turn <= 1.0
+  expect run.peak_amps <= 0.2
 }
