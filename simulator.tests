@@ -137,3 +137,34 @@ test "at zero voltage the rotor stays where it is" {
   expect run.furthest_turn <= 1.0
   expect run.peak_amps <= 0.2
 }
+
+// Every period that README.md's other times allow.
+type Period = Int where 260 <= it <= 65_535
+
+test "at any period, a rotor that's given no voltage doesn't move" (period: Period, angle: Angle) {
+  set_time_limit(120s)
+  expect run_steadily(Timing(period, 20, 30, 10), 0, angle, milliseconds: 30).furthest_turn <= 0.2
+}
+
+// Up to a quarter turn from where the rotor begins, either way.
+type NearbyAngle = Int where -16_384 <= it <= 16_384
+type Millivolts = u32 where 30_000 <= it <= 50_000
+
+test "at any period, the rotor comes to rest at the voltage's angle, and its currents obey Ohm's law" (
+  period: Period,
+  millivolts: Millivolts,
+  angle: NearbyAngle,
+) {
+  set_time_limit(120s)
+  run = run_steadily(Timing(period, 1, 30, 10), millivolts, u16.wrap(angle), milliseconds: 120)
+  degrees = F64(angle) * 360.0 / 65_536.0
+  winding_volts = F64(millivolts) / 1000.0 / F64(3).sqrt()
+
+  // Rounding may cost 1.25 ticks of the supply between two wires, and their pauses two more.
+  lost_volts = 3.25 / F64(period) * 325.0
+  expect (run.last_angle - degrees).abs() <= 1.0 + (lost_volts / winding_volts).to_degrees()
+  for wire, amps in run.last_period_amps {
+    volts = winding_volts * (degrees - 120.0 * F64(wire)).to_radians().cos()
+    expect (amps - volts / 4.0).abs() <= 0.05 + lost_volts / 4.0
+  }
+}
