@@ -17,6 +17,7 @@ None.
 11. The zero changes only to a code that was sampled for it.
 12. A driver that's never asked for the zero keeps the one that it was made with, and every period measures the currents as the other rules say.
 13. Asking for the zero costs a period's currents only if that period samples the zero.
+14. The simulated pump follows the voltage that it's given, at any period that a timing allows.
 
 ## Other rules
 - The hardware is a 16-bit timer with its own edges for each of the six switches, a sensor in the DC link, and a latch that holds the switches off.
@@ -51,3 +52,4 @@ None.
 - `clear_fault` always leaves the switches off, and fails while the current is still too high for the board. It doesn't look at the driver's limit. `stop` doesn't clear a fault.
 - A fault keeps its first cause. An overcurrent that comes after a missed period was reported still sets the latch, but calls go on failing with `:missed_deadline`, and one `clear_fault` clears both.
 - On the simulated board, an interrupt waits until `run_until_interrupt` returns it. Setting the latch also answers an overcurrent.
+- The simulated currents change in every tick. The rotor moves every 5 microseconds, or every tick if that's longer, and as each period ends, by the mean currents since it last moved.

@@ -139,6 +139,7 @@ The proofs assume:
 - `read_currents` notices the latch in the period of the first voltage.
 - When a correction leaves one window open, that one is sampled.
 - The currents that a band drives through the simulated motor, and that its diodes give the voltage that the proof counts.
+- The simulated pump stays still at zero voltage, and comes to rest at a steady voltage's angle with the currents that Ohm's law gives, at periods from 260 to 65,535 ticks of a 20 MHz timer.
 - The simulated board raises its interrupt whenever its sensor has carried too much, in either direction.
 - The whole driver, on a simulated board that rings and checks every tick: readings while the voltage jumps about and while the motor turns, and an overcurrent or the end of the period cutting in before each hardware operation.
 

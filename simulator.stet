@@ -3,6 +3,7 @@
 
 pub module
 
+import arrays
 import ./monoshunt { Bridge, Codes, Sensor, Settings, Timing }
 import ./sim/motor
 
@@ -45,6 +46,10 @@ pub type Board {
   sensor_amps: F64 = 0.0,
   quiet_ticks: Int = 0,
 
+  // The time since the rotor was last moved, and the charge that each wire has carried in it.
+  unturned_seconds: F64 = 0.0,
+  coulombs: [F64; 3] = [0.0; 3],
+
   // As in a real converter, a result stays until another replaces it.
   new_codes: Codes = [none, none],
   finished_codes: Codes = [none, none],
@@ -72,6 +77,9 @@ pub fn Board.run_tick(edit self) {
   if @is_current_too_high() and not @is_latched { @is_overcurrent_pending = true }
   @convert()
   @tick += 1
+
+  // Callers mostly look at the motor, or change it, as a period starts. So it's up to date then.
+  if @tick == @period() or @unturned_seconds >= rotor_step_seconds { @turn_rotor() }
   if @tick == @period() { @start_period() }
 }
 
@@ -123,7 +131,20 @@ fn Board.conduct(edit self) {
     }
   }
 
-  @motor.apply(volts, 1.0 / @hardware.ticks_per_second)
+  seconds = 1.0 / @hardware.ticks_per_second
+  @motor.apply(volts, seconds)
+  @unturned_seconds += seconds
+  for wire in 0..3 { @coulombs[wire] += @motor.amps[wire] * seconds }
+}
+
+// The rotor is moved this often, however long the period is. That suits one that's a hundred times
+// lighter than the default. Moving it in every tick would make the board three times as slow.
+const rotor_step_seconds = 5e-6
+
+fn Board.turn_rotor(edit self) {
+  seconds = replace(edit @unturned_seconds, 0.0)
+  coulombs = replace(edit @coulombs, [0.0; 3])
+  @motor.turn(seconds, mean_amps: arrays.map(coulombs, charge => charge / seconds))
 }
 
 // How far ringing throws a sample off.
@@ -148,7 +169,6 @@ fn Board.convert(edit self) {
 }
 
 fn Board.start_period(edit self) {
-  @motor.turn(F64(@tick) / @hardware.ticks_per_second)
   @tick = 0
   @periods = @periods +% 1
   @finished_codes = @new_codes

@@ -32,12 +32,15 @@ pub fn Motor.apply(edit self, volts: [F64; 3], seconds: F64) {
   }
 }
 
-// Moves the rotor, which is slow enough to need this only once a period.
-pub fn Motor.turn(edit self, seconds: F64) {
+// Moves the rotor for a moment. It overshoots unless that's much shorter than it takes to follow a
+// voltage, which is about a millisecond by default. If the currents changed in that moment, give
+// their means, or their ripple would push it like a steady current.
+pub fn Motor.turn(edit self, seconds: F64, mean_amps: [F64; 3]? = none) {
+  amps = mean_amps else @amps
   var torque = -@drag * @speed * @speed.abs()
   for i in 0..3 {
     coupling = -@flux * (@angle - tau * F64(i) / 3.0).sin()
-    torque += coupling * @amps[i]
+    torque += coupling * amps[i]
     @back_volts[i] = coupling * @speed
   }
 
