@@ -42,7 +42,7 @@ fn main() {
 
 - **Hardware** is the port `Bridge`, whose eight operations are described in monoshunt.stet. simulator.stet provides it, with a pump.
 - **The board must have a watchdog** that turns the switches off if the calls stop. Without one, the timer would go on repeating its last voltage. The simulated board has none.
-- **One driver** runs each board. It can't be copied, and it must be stopped before it's replaced. To change its timing or its sensor, `stop` it and then make another.
+- **One driver** runs each board. It can't be copied, and it must be stopped before it's replaced. To change its timing or its sensor, `stop` it and then make another. That loses a measured zero, unless you [carry it over](#carrying-the-zero-over).
 - **Each period,** call `read_currents` and then `set_voltage`. Both have to be done before the period ends. The voltage takes effect in the next period, and its currents are read in the one after.
 - **The first voltage** after `start` may be set there too, or at any other moment, as from start-up code with interrupts masked. One period may end during that call. An interrupt that was waiting is then handled as usual, and reads `:unmeasured`. It may have begun late, and if its `set_voltage` ends in the next period, that's a missed period. So if you can, have start-up code discard a waiting period interrupt just before `set_voltage`, and unmask straight after.
 - **A reading** has all three currents whenever both windows are open and neither sample is clipped, unless its period sampled the zero. A window is the dead, settling and sample times together. Up to a sixteenth of the period less its dead time, it opens at every voltage, if the driver has no band. A longer one can shut near full voltage, and that period then gives one wire's current.
@@ -100,6 +100,18 @@ The sensor carries nothing once the pulses are over, so a period that samples th
 - **A period of under eight windows can lack room at low voltage too,** where the pulses are shifted furthest. With the window above at 50 kHz, there's none at zero voltage, and there is from an amplitude of 5,000 to 30,000 without a band. Try your own timing on the simulated board.
 - **A request goes with its voltage,** which may be the first. A period with no new voltage repeats it. A voltage that's replaced in its own period takes its request with it, so if start-up code asks, have an interrupt that was waiting ask too, even if the answer was yes.
 - **A stop or a fault** drops a request that hasn't been read, even after a yes, so ask again when you restart. A zero that has been measured outlasts both.
+
+### Carrying the zero over
+
+**A new driver knows nothing of the zero that the last one measured.** If you make it with the same `Sensor`, the drift comes back into its readings and its limit, with no fault. So to change the timing, give it the old driver's zero, along with your limit and any band:
+
+```stet
+with Bridge = edit board { driver.stop() }
+slower = Timing(period: 2000, dead_time: 20, settle_time: 30, sample_time: 10)
+zeroed = Sensor { ..sensor, zero_code: driver.zero_code() }
+driver = Driver(slower, zeroed, limit_microamps: 12_000_000)
+with Bridge = edit board { driver.start() }
+```
 
 ## What's proved
 

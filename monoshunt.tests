@@ -1380,3 +1380,15 @@ test "a caller that keeps asking until the answer is yes gets the zero, for one 
   expect readings[at + 1..].all(reading => reading == true_reading)
   expect rig.driver.zero_code() == 2068
 }
+
+test "a driver that's made with the last one's zero reads truly at another timing" {
+  var rig = zeroed_rig()
+  rig.stop()
+  slower = Timing(period: 2000, dead_time: 20, settle_time: 30, sample_time: 10)
+  zeroed = Sensor { ..test_sensor, zero_code: rig.driver.zero_code() }
+  rig.driver = Driver(slower, zeroed, limit_microamps: 12_000_000)
+  rig.start()
+  rig.begin()
+  for _ in 0..3 { expect rig.read_and_drive() == true_reading }
+  expect rig.loaded_settings().period == 2000 and rig.driver.zero_code() == 2068
+}
