@@ -90,7 +90,7 @@ if driver.samples_zero() { wants_zero = false }
 zero = driver.zero_code()
 ```
 
-`samples_zero` says whether the latest voltage's period samples the zero, and is false unless the driver is running. A request that has no room costs nothing.
+`samples_zero` says whether the latest voltage's period samples the zero, and is false unless the driver is running. A request that has no room costs no currents.
 
 The sensor carries nothing once the pulses are over, so a period that samples the zero has a single trigger, one sample time before it ends. No switch's edge moves. Its reading, two periods after you ask, is `:unmeasured`, and counts as one of a band's eight. From that reading on, the sample's code is the zero for readings and for the limit.
 
@@ -144,7 +144,7 @@ The proofs assume:
 
 ## What's only tested
 
-- The time. No proof counts steps. In its place, test/longest_path.stet finds no loop and no call in the driver's x86-64 machine code, and counts the longest path, which covers every input: about 670 instructions for a period's five calls, of the 800 that they may have, apart from the hardware's own time. It's skipped on other processors, or without objdump.
+- The time. No proof counts steps. In its place, test/longest_path.stet finds no loop and no call in the driver's x86-64 machine code, and counts the longest path, which covers every input: about 700 instructions for a period's six calls, of the 800 that they may have, apart from the hardware's own time. It's skipped on other processors, or without objdump.
 - test/budget.stet times every angle by itself, at 16 amplitudes, without asking for the zero. In an optimized build on a shared machine, a period takes 60 to 130 ns without a band and 130 to 200 ns with one, of the 50,000 ns at 20 kHz. Nothing has run on real hardware.
 - Without a band, windows of a sixteenth open at every angle, and where one stays shut, no other shift would have opened two (by trying every shift, for short periods).
 - The amplitudes up to which the zero has room, at 20 kHz.
