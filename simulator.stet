@@ -3,7 +3,6 @@
 
 pub module
 
-import arrays
 import ./monoshunt { Bridge, Codes, Sensor, Settings, Timing }
 import ./sim/motor
 
@@ -143,8 +142,8 @@ const rotor_step_seconds = 5e-6
 
 fn Board.turn_rotor(edit self) {
   seconds = replace(edit @unturned_seconds, 0.0)
-  coulombs = replace(edit @coulombs, [0.0; 3])
-  @motor.turn(seconds, mean_amps: arrays.map(coulombs, charge => charge / seconds))
+  [a, b, c] = replace(edit @coulombs, [0.0; 3])
+  @motor.turn(seconds, mean_amps: [a / seconds, b / seconds, c / seconds])
 }
 
 // How far ringing throws a sample off.
