@@ -46,6 +46,7 @@ fn main() {
 - **Each period,** call `read_currents` and then `set_voltage`. Both have to be done before the period ends. The voltage takes effect in the next period, and its currents are read in the one after.
 - **The first voltage** after `start` may be set there too, or at any other moment, as from start-up code with interrupts masked. One period may end during that call. An interrupt that was waiting is then handled as usual, and reads `:unmeasured`. It may have begun late, and if its `set_voltage` ends in the next period, that's a missed period. So if you can, have start-up code discard a waiting period interrupt just before `set_voltage`, and unmask straight after.
 - **A reading** has all three currents whenever both windows are open and neither sample is clipped, unless its period sampled the zero. A window is the dead, settling and sample times together. Up to a sixteenth of the period less its dead time, it opens at every voltage, if the driver has no band. A longer one can shut near full voltage, and that period then gives one wire's current.
+- **Ripple offsets the readings,** since they're the currents at the two samples and not the period's means. On a jammed motor of 1 mH, the offset is 0.5 A at zero voltage, and with the default 8 mH it's 0.06 A. Neither averaging nor measuring the zero removes it.
 - **The current limit** is optional. The board's own trip sees only what the sensor carries, which is never the middle wire's current, so that wire can reach twice the board's trip. With a limit, `read_currents` sets the latch and fails with `:overcurrent` if any current in the reading is larger, in either direction. Exactly the limit is allowed.
 - **A clipped sample of a current is an overcurrent too,** for a driver with a limit, since nobody can tell how large that current is. So such a driver trips at the converter's range, if that comes before its limit. With the sensor above, that's at 20.47 A one way and 20.48 A the other. A driver with no limit just leaves the sample out.
 - **The limit can't see** the other two wires when a window is shut, any wire when both are or when the zero is sampled, or anything before the next reading. The board's trip is still needed.
@@ -145,7 +146,7 @@ The proofs assume:
 ## What's only tested
 
 - The time. No proof counts steps. In its place, test/longest_path.stet finds no loop and no call in the driver's x86-64 machine code, and counts the longest path, which covers every input: about 700 instructions for a period's six calls, of the 800 that they may have, apart from the hardware's own time. It's skipped on other processors, or without objdump.
-- test/budget.stet times every angle by itself, at 16 amplitudes, without asking for the zero. In an optimized build on a shared machine, a period takes 60 to 130 ns without a band and 130 to 200 ns with one, of the 50,000 ns at 20 kHz. Nothing has run on real hardware.
+- test/budget.stet times every angle by itself, at 16 amplitudes, without asking for the zero. In an optimized build on a shared machine, a period takes 60 to 130 ns without a band and 130 to 200 ns with one, of the 50,000 ns at 20 kHz. Nothing has run on real hardware. Stet has no microcontroller target yet, so the time has to be measured again on the real processor.
 - Without a band, windows of a sixteenth open at every angle, and where one stays shut, no other shift would have opened two (by trying every shift, for short periods).
 - The amplitudes up to which the zero has room, at 20 kHz.
 - `read_currents` notices the latch in the period of the first voltage.
