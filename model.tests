@@ -1,3 +1,5 @@
+import ./fixtures { pump_sensor }
+
 // Nothing happens here but what a test asks for.
 type Calm { periods: u32 = 0 }
 
@@ -7,11 +9,15 @@ Calm is World {
   fn codes(self) -> Codes { [2148, 2348] }
 }
 
+fn started_inverter() -> Inverter {
+  var inverter = Inverter(Timing(5000, 100, 250, 50), pump_sensor, 0)
+  with World = Calm {} { inverter.start() }
+  inverter
+}
+
 // The proofs would also hold of a model that never gave a reading.
 test "the model measures once its switches have run for a whole period" {
-  sensor = Sensor { zero_code: 2048, highest_code: 4095, microamps_per_code: 10_000 }
-  var inverter = Inverter(Timing(5000, 100, 250, 50), sensor, 0), readings = List<Reading>()
-  with World = Calm {} { inverter.start() }
+  var inverter = started_inverter(), readings = List<Reading>()
   for _ in 0..3 {
     with World = Calm { periods: 1 } {
       readings.push(inverter.read_currents())
@@ -24,9 +30,7 @@ test "the model measures once its switches have run for a whole period" {
 }
 
 test "the model takes a zero from the period that asked for it" {
-  sensor = Sensor { zero_code: 2048, highest_code: 4095, microamps_per_code: 10_000 }
-  var inverter = Inverter(Timing(5000, 100, 250, 50), sensor, 0), zeros = List<u16>()
-  with World = Calm {} { inverter.start() }
+  var inverter = started_inverter(), zeros = List<u16>()
   for period in 0..3 {
     with World = Calm { periods: 1 } {
       expect inverter.read_currents() == :unmeasured

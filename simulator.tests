@@ -1,11 +1,11 @@
 import sim
 import tasks
+import ./fixtures { pump_sensor, pump_timing }
 import ./monoshunt { Angle, Driver, Leg }
 
 // Its currents hardly change, so the codes are exact.
 fn steady_board(amps: [F64; 3]) -> Board {
-  sensor = Sensor { zero_code: 2048, highest_code: 4095, microamps_per_code: 10_000 }
-  hardware = Hardware { timing: Timing(100, 2, 5, 3), sensor, ticks_per_second: 2e6 }
+  hardware = Hardware { timing: Timing(100, 2, 5, 3), sensor: pump_sensor, ticks_per_second: 2e6 }
   Board(hardware, Motor { henries: 1e9, is_jammed: true, amps })
 }
 
@@ -92,9 +92,8 @@ type Run {
 
 // Runs README.md's driver and board, with this timing. A fault fails the test.
 fn run_steadily(timing: Timing, millivolts: u32, angle: Angle, milliseconds: Int) -> Run {
-  sensor = Sensor { zero_code: 2048, highest_code: 4095, microamps_per_code: 10_000 }
-  var board = Board(Hardware { timing, sensor, ticks_per_second: 20e6 }), run = Run {}
-  var driver = Driver(timing, sensor, limit_microamps: 12_000_000)
+  var board = Board(Hardware { timing, sensor: pump_sensor, ticks_per_second: 20e6 }), run = Run {}
+  var driver = Driver(timing, pump_sensor, limit_microamps: 12_000_000)
   amplitude = driver.amplitude_for(millivolts, 325_000) else panic("it's in the supply's reach")
   with Bridge = edit board { driver.start() }
   for _ in 0..(milliseconds * 20_000).ceil_div(timing.period) {
@@ -122,7 +121,7 @@ fn run_steadily(timing: Timing, millivolts: u32, angle: Angle, milliseconds: Int
 
 test "at a low switching frequency, 30 V turns the rotor to its angle and holds it there" {
   set_time_limit(120s)
-  timing = Timing(each(16_000, 20_000, 40_000, 65_535), 20, 30, 10)
+  timing = pump_timing(each(16_000, 20_000, 40_000, 65_535))
   run = run_steadily(timing, 30_000, 5461, milliseconds: 1000)
   expect run.peak_amps <= 6.0
   expect (run.last_angle - 30.0).abs() <= 1.0
@@ -132,7 +131,7 @@ test "at a low switching frequency, 30 V turns the rotor to its angle and holds 
 
 test "at zero voltage the rotor stays where it is" {
   set_time_limit(120s)
-  timing = Timing(each(400, 1000, 40_000, 65_535), 20, 30, 10)
+  timing = pump_timing(each(400, 1000, 40_000, 65_535))
   run = run_steadily(timing, 0, 0, milliseconds: 1000)
   expect run.furthest_turn <= 1.0
   expect run.peak_amps <= 0.2
@@ -143,7 +142,7 @@ type Period = Int where 260 <= it <= 65_535
 
 test "at any period, a rotor that's given no voltage doesn't move" (period: Period, angle: Angle) {
   set_time_limit(120s)
-  expect run_steadily(Timing(period, 20, 30, 10), 0, angle, milliseconds: 30).furthest_turn <= 0.2
+  expect run_steadily(pump_timing(period), 0, angle, milliseconds: 30).furthest_turn <= 0.2
 }
 
 // Up to a quarter turn from where the rotor begins, either way.

@@ -1,10 +1,16 @@
+import ../fixtures { pump_sensor }
 import ./settings
 import ./timing { Timing }
 
-const sensor_12_bit = Sensor { zero_code: 2048, highest_code: 4095, microamps_per_code: 10_000 }
+// The windows are wide enough that one shuts at full voltage, where two sectors meet.
+fn plan_at(amplitude: u16, angle: u16, measure_zero: Bool = false) -> Plan {
+  timing = Timing(period: 5000, dead_time: 100, settle_time: 250, sample_time: 50)
+  usual = settings.plan(timing, amplitude, angle)
+  if measure_zero { usual.for_zero(timing) } else { usual }
+}
 
 fn read_at(amplitude: u16, angle: u16, codes: Codes) -> Reading {
-  reconstruct(sensor_12_bit, settings.plan(Timing(5000, 100, 250, 50), amplitude, angle), codes)
+  reconstruct(pump_sensor, plan_at(amplitude, angle), codes)
 }
 
 // The plain version of the sensor adds up the wires that are high at the trigger.
@@ -15,12 +21,16 @@ fn code_at(plan: Plan, trigger: u16?, currents: Currents) -> u16? {
   u16(2048 + total / 10_000)
 }
 
+fn is_over_at(amplitude: u16, angle: u16, codes: Codes, limit: CurrentLimit) -> Bool {
+  is_over_limit(pump_sensor, plan_at(amplitude, angle), codes, limit)
+}
+
 test "the three currents come back in every sector" {
-  plan = settings.plan(Timing(5000, 100, 250, 50), each(u16(0), 50_000), u16(each(0..16) * 4096))
+  plan = plan_at(each(u16(0), 50_000), u16(each(0..16) * 4096))
   currents = Currents { a: 3_000_000, b: -7_000_000, c: 4_000_000 }
   [first, second] = plan.settings.triggers
   codes = [code_at(plan, first, currents), code_at(plan, second, currents)]
-  expect reconstruct(sensor_12_bit, plan, codes) == :all_three(currents)
+  expect reconstruct(pump_sensor, plan, codes) == :all_three(currents)
 }
 
 test "a code left over from a window that's now too short is ignored" {
@@ -36,14 +46,9 @@ test "a clipped or missing sample isn't a measurement" {
 }
 
 test "an amplifier may invert" {
-  sensor = Sensor { ..sensor_12_bit, microamps_per_code: -10_000 }
-  expect reconstruct(sensor, settings.plan(Timing(5000, 100, 250, 50), 0, 0), [2047, 2045])
+  sensor = Sensor { ..pump_sensor, microamps_per_code: -10_000 }
+  expect reconstruct(sensor, plan_at(0, 0), [2047, 2045])
     == :all_three(Currents { a: 10_000, b: 20_000, c: -30_000 })
-}
-
-fn is_over_at(amplitude: u16, angle: u16, codes: Codes, limit: CurrentLimit) -> Bool {
-  plan = settings.plan(Timing(5000, 100, 250, 50), amplitude, angle)
-  is_over_limit(sensor_12_bit, plan, codes, limit)
 }
 
 test "the limit applies to each of the three currents" {
@@ -77,24 +82,19 @@ test "with a window shut, the limit applies to the other sample alone" {
   expect is_over_at(65_535, angle, [codes[1], codes[0]], Int.max_value())
 }
 
-fn zero_plan(amplitude: u16 = 0) -> Plan {
-  timing = Timing(5000, 100, 250, 50)
-  settings.plan(timing, amplitude, 5461).for_zero(timing)
-}
-
 test "a sample of the zero isn't a current, and is never over the limit" (codes: Codes) {
-  expect reconstruct(sensor_12_bit, zero_plan(), codes) == :unmeasured
-  expect not is_over_limit(sensor_12_bit, zero_plan(), codes, 1)
+  expect reconstruct(pump_sensor, plan_at(0, 5461, measure_zero: true), codes) == :unmeasured
+  expect not is_over_limit(pump_sensor, plan_at(0, 5461, measure_zero: true), codes, 1)
 }
 
 test "a sample of the zero replaces it, unless it's clipped or missing" {
   (code, zero_code): (u16?, u16) =
     each((1, 1), (2068, 2068), (4094, 4094), (0, 2048), (4095, 2048), (65_535, 2048), (none, 2048))
-  expect recalibrate(sensor_12_bit, zero_plan(), [code, 3000])
-    == Sensor { ..sensor_12_bit, zero_code }
+  expect recalibrate(pump_sensor, plan_at(0, 5461, measure_zero: true), [code, 3000])
+    == Sensor { ..pump_sensor, zero_code }
 }
 
 test "a current's code never becomes the zero, even after a request that had no room" {
-  plan = each(settings.plan(Timing(5000, 100, 250, 50), 0, 0), zero_plan(65_535))
-  expect recalibrate(sensor_12_bit, plan, [2068, 2068]) == sensor_12_bit
+  plan = each(plan_at(0, 0), plan_at(65_535, 5461, measure_zero: true))
+  expect recalibrate(pump_sensor, plan, [2068, 2068]) == pump_sensor
 }

@@ -1,3 +1,5 @@
+import ../fixtures { pump_timing }
+
 fn usual_timing() -> Timing {
   Timing(period: 5000, dead_time: 100, settle_time: 150, sample_time: 50)
 }
@@ -71,15 +73,11 @@ test "a window of a sixteenth is open in a span of any length" {
 }
 
 test "corrections can shut either window, or both" {
-  timing = Timing(period: 1000, dead_time: 20, settle_time: 30, sample_time: 10)
+  timing = pump_timing()
   expect plan(timing, 65_535, each(u16(0), 32_768)).settings.triggers is [some(_), some(_)]
   expect plan(timing, 65_535, 0, [20, -20, -20]).settings.triggers is [some(_), none]
   expect plan(timing, 65_535, 32_768, [-20, 20, 20]).settings.triggers is [none, some(_)]
-  expect plan(Timing(260, 20, 30, 10), 0, 0, [1, 1, 1]).settings.triggers is [none, none]
-}
-
-fn pump_timing(period: Int = 1000) -> Timing {
-  Timing(period, dead_time: 20, settle_time: 30, sample_time: 10)
+  expect plan(pump_timing(260), 0, 0, [1, 1, 1]).settings.triggers is [none, none]
 }
 
 test "the zero is sampled as the period ends, and no edge moves for it" {
