@@ -2,6 +2,8 @@ import math { tau }
 import sim
 import tasks
 import ./simulator { Board, Hardware, Motor, Side }
+import ./tests/preempted { Event, Preempted }
+import ./tests/rig { run_to_period_end }
 
 const test_sensor = Sensor { zero_code: 2048, highest_code: 4095, microamps_per_code: 10_000 }
 const steady = Currents { a: 3_000_000, b: -7_000_000, c: 4_000_000 }
@@ -27,16 +29,6 @@ fn Rig.start(edit self) {
 
 fn Rig.stop(edit self) {
   with Bridge = edit @board { @driver.stop() }
-}
-
-// Runs to the end of the period, and returns whether any switch was on.
-fn run_to_period_end(edit board: Board) -> Bool {
-  var was_on = false
-  loop {
-    board.run_tick()
-    was_on = was_on or board.switches().any(side => side != :neither)
-    if board.tick == 0 { return was_on }
-  }
 }
 
 fn Rig.finish_period(edit self) -> Bool { run_to_period_end(edit @board) }
@@ -211,64 +203,6 @@ test "a fault can't be cleared while the current is still too high" {
   expect rig.start() fails :overcurrent
 }
 
-// A board on which something else happens just before one of the driver's operations.
-type Preempted { board: Board, event: Event, operations_left: Int }
-type Event = overcurrent | period_ends | two_periods_end
-
-fn Preempted.count(edit self) {
-  if @operations_left == 0 {
-    match @event {
-      :overcurrent => with Bridge = edit @board { on_overcurrent() }
-      :period_ends => _ = run_to_period_end(edit @board)
-      :two_periods_end => for _ in 0..2 { _ = run_to_period_end(edit @board) }
-    }
-  }
-
-  @operations_left -= 1
-}
-
-Preempted is Bridge {
-  fn load(edit self, settings: Settings) {
-    @count()
-    with Bridge = edit @board { Bridge.load(settings) }
-  }
-
-  fn codes(edit self) -> Codes {
-    @count()
-    with Bridge = edit @board { Bridge.codes() }
-  }
-
-  fn period_number(edit self) -> u32 {
-    @count()
-    with Bridge = edit @board { Bridge.period_number() }
-  }
-
-  fn enable(edit self) {
-    @count()
-    with Bridge = edit @board { Bridge.enable() }
-  }
-
-  fn disable(edit self) {
-    @count()
-    with Bridge = edit @board { Bridge.disable() }
-  }
-
-  fn trip(edit self) {
-    @count()
-    with Bridge = edit @board { Bridge.trip() }
-  }
-
-  fn is_tripped(edit self) -> Bool {
-    @count()
-    with Bridge = edit @board { Bridge.is_tripped() }
-  }
-
-  fn clear_trip(edit self) {
-    @count()
-    with Bridge = edit @board { Bridge.clear_trip() }
-  }
-}
-
 // Starts the driver and handles one period, with a preemption if the count runs out.
 fn Rig.preempted_cycle(edit self, event: Event, edit operations_left: Int) -> Reading? {
   angle = u16.wrap(Int(@board.periods) * 24_064)  // Each period is in a new sector.
@@ -436,102 +370,8 @@ fn Rig.serve(edit self) -> Reading {
   }
 }
 
-fn largest_current(reading: Reading) -> Int {
-  match reading {
-    :all_three(found) => max(found.a.abs(), max(found.b.abs(), found.c.abs()))
-    :only_one(_, microamps) => microamps.abs()
-    :unmeasured => 0
-  }
-}
-
-test "starting into a pump that's still turning trips before any reading is over 12 A" {
-  var rig = pump_rig(Motor { speed: 628.0 })
-  rig.start()
-  for _ in 0..400 {
-    reading = rig.serve() catch _ { break }
-    expect largest_current(reading) <= 12_000_000
-  }
-
-  expect rig.driver.state == :faulted(:overcurrent)
-}
-
 // A jammed motor whose currents stay wherever a test puts them.
 const held_motor = Motor { henries: 1e9, is_jammed: true }
-
-// Runs the switches, and holds these currents from the start of a period.
-fn held_rig(amps: [F64; 3], limit: CurrentLimit? = 12_000_000, trip_amps: F64 = 12.0) -> Rig {
-  var rig = pump_rig(held_motor, limit, trip_amps)
-  rig.start()
-  for _ in 0..3 { _ = rig.serve() }
-  rig.board.motor.amps = amps
-  rig
-}
-
-test "a current that the sensor never carries trips the limit, and latches like any overcurrent" {
-  var rig = held_rig([-11.5, 23.0, -11.5])
-  expect rig.serve() fails :overcurrent
-  rig.board.run_tick()
-  expect rig.board.switches() == [:neither, :neither, :neither]
-  expect rig.start() fails :overcurrent
-  if each(false, true) {
-    rig.driver = pump_rig(held_motor).driver
-    expect rig.start() fails :overcurrent
-  }
-
-  expect rig.clear_fault() fails :overcurrent
-  rig.board.motor.amps = [0.0; 3]
-  rig.board.run_tick()
-  rig.clear_fault()
-  rig.start()
-  for _ in 0..2 { expect rig.serve() == :unmeasured }
-  expect rig.serve() == :all_three(Currents { a: 0, b: 0, c: 0 })
-}
-
-test "a driver with no limit ignores the currents' size" {
-  var rig = held_rig([-11.5, 23.0, -11.5], limit: none)
-  for _ in 0..3 {
-    expect rig.serve() == :all_three(Currents { a: -11_500_000, b: 23_000_000, c: -11_500_000 })
-  }
-}
-
-test "exactly the limit is allowed, and no more" {
-  var rig = held_rig([-6.0, 12.0, -6.0])
-  for _ in 0..3 {
-    expect rig.serve() == :all_three(Currents { a: -6_000_000, b: 12_000_000, c: -6_000_000 })
-  }
-
-  rig.board.motor.amps = [6.0, -12.01, 6.01]
-  expect rig.serve() fails :overcurrent
-}
-
-test "a clipped sample trips the limit, whether that's inside the converter's range or beyond it" {
-  limit = each(15_000_000, 21_000_000, Int.max_value())
-  var rig = held_rig([25.0, -12.5, -12.5], limit, trip_amps: 100.0)
-  expect rig.serve() fails :overcurrent
-}
-
-test "a call in the wrong period is a missed period, however large its currents" {
-  var rig = held_rig(each([-11.5, 23.0, -11.5], [30.0, -15.0, -15.0]))
-  _ = rig.finish_period()
-  var bridge = Preempted { board: rig.board, event: :period_ends, operations_left: each(0..4) }
-  with Bridge = edit bridge { expect rig.driver.read_currents() fails :missed_deadline }
-  with Bridge = edit bridge.board { expect not Bridge.is_tripped() }
-}
-
-test "samples that are taken while the switches are off don't trip the limit" {
-  var rig = held_rig(each([-11.5, 23.0, -11.5], [30.0, -15.0, -15.0]), trip_amps: 100.0)
-  rig.stop()
-  rig.start()
-  for _ in 0..2 { expect rig.serve() == :unmeasured }
-  expect rig.serve() fails :overcurrent
-}
-
-test "a limit has to be positive" {
-  limit = each(0, -1, Int.min_value())
-  sim.allow_panics(1)
-  expect tasks.isolated(() => Driver(test_timing(), test_sensor, limit).state) fails _
-  expect Driver(test_timing(), test_sensor, limit_microamps: 1).state == :stopped
-}
 
 const no_current = Reading.all_three(Currents { a: 0, b: 0, c: 0 })
 
@@ -1019,23 +859,6 @@ test "the first voltage may ask for the zero, whose sample never trips the limit
   for _ in 0..3 { expect rig.read_and_drive() == true_reading }
 }
 
-test "the limit goes by the measured zero" {
-  var never_asks = drifted_rig(), asks = drifted_rig()
-  never_asks.begin(amps: [11.9, -5.0, -6.9])
-  expect never_asks.read_and_drive() fails :overcurrent
-
-  asks.begin(measure_zero: true, amps: [11.9, -5.0, -6.9])
-  expect asks.read_and_drive() == :unmeasured
-  for _ in 0..3 {
-    expect asks.read_and_drive()
-      == :all_three(Currents { a: 11_900_000, b: -5_000_000, c: -6_900_000 })
-  }
-
-  // The old zero would take this for 11.9 A.
-  asks.board.motor.amps = [5.0, 7.1, -12.1]
-  expect asks.read_and_drive() fails :overcurrent
-}
-
 // Waits for the next period, and reads the one that has ended as if this were its first code.
 fn Rig.next_reading_of(edit self, code: u16?) -> Reading {
   _ = @finish_period()
@@ -1220,72 +1043,11 @@ test "a first voltage that asks gets its zero, wherever a period ends in the cal
   expect rig.read_and_drive() == no_current
 }
 
-// A started driver with this limit, on a board whose own trip is at 40 A.
-fn limited_rig(limit: CurrentLimit?, true_zero: u16 = 2048) -> Rig {
-  var rig = pump_rig(held_motor, limit)
-  sensor = Sensor { ..test_sensor, zero_code: true_zero }
-  hardware = Hardware { timing: rig.driver.timing, sensor, ticks_per_second: 20e6, trip_amps: 40.0 }
-  rig.board = Board(hardware, held_motor)
-  rig.start()
-  rig
-}
-
 fn Rig.expect_overcurrent(edit self) {
   expect @next_reading() fails :overcurrent
   with Bridge = edit @board { expect Bridge.is_tripped() }
   expect not @finish_period()
   expect @start() fails :overcurrent
-}
-
-test "a current that clips the converter is an overcurrent, though the limit is beyond its range" {
-  var rig = limited_rig(25_000_000)
-  rig.begin(amps: each([30.0, -15.0, -15.0], [-30.0, 15.0, 15.0], [20.47, -10.0, -10.47]))
-  rig.expect_overcurrent()
-}
-
-test "a current that's one code short of clipping is reported" {
-  var rig = limited_rig(25_000_000)
-  rig.begin(amps: [20.46, -10.23, -10.23])
-  for _ in 0..3 {
-    expect rig.read_and_drive()
-      == :all_three(Currents { a: 20_460_000, b: -10_230_000, c: -10_230_000 })
-  }
-}
-
-test "with no limit, a clipped sample is only left out" {
-  var rig = limited_rig(none)
-  rig.begin(amps: [30.0, -15.0, -15.0])
-  for _ in 0..3 { expect rig.read_and_drive() == :only_one(:c, -15_000_000) }
-}
-
-// A rig with a limit of 8 A, which has just measured a zero of 3,500. It clips at 5.95 A.
-fn lopsided_rig(amps: [F64; 3]) -> Rig {
-  var rig = limited_rig(8_000_000, true_zero: 3500)
-  rig.begin(measure_zero: true, amps: amps)
-  expect rig.read_and_drive() == :unmeasured
-  expect rig.driver.zero_code() == 3500
-  rig
-}
-
-test "a current that clips is an overcurrent when a measured zero has moved the range" {
-  var rig = lopsided_rig(each([11.0, -5.5, -5.5], [6.0, -3.0, -3.0]))
-  rig.expect_overcurrent()
-}
-
-test "currents inside the range that a measured zero leaves are reported" {
-  (amps, currents) = each(
-    ([5.94, -2.97, -2.97], Currents { a: 5_940_000, b: -2_970_000, c: -2_970_000 }),
-    ([-7.0, 3.5, 3.5], Currents { a: -7_000_000, b: 3_500_000, c: 3_500_000 }),
-  )
-  var rig = lopsided_rig(amps)
-  for _ in 0..3 { expect rig.read_and_drive() == :all_three(currents) }
-}
-
-test "a clipped sample of the zero is no overcurrent" {
-  var rig = limited_rig(8_000_000, true_zero: 3500)
-  rig.begin(measure_zero: true)
-  expect rig.next_reading_of(4095) == :unmeasured
-  expect rig.driver.state == :running and rig.driver.zero_code() == 2048
 }
 
 test "requests that have no room cost no readings" {
