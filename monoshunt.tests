@@ -781,8 +781,7 @@ test "the simulated motor gets the voltage that was asked for, pauses included" 
   for wire in 0..3 { expect (errors[wire] - errors[(wire + 1) % 3]).abs() <= 1.25 }
 }
 
-// The held currents, and what they look like when the zero has drifted up by 20 codes.
-const true_reading = Reading.all_three(Currents { a: 2_000_000, b: -500_000, c: -1_500_000 })
+// What the held currents look like when the zero has drifted up by 20 codes.
 const drifted_reading = Reading.all_three(Currents { a: 2_200_000, b: -500_000, c: -1_700_000 })
 
 // README.md's driver, on a board whose zero isn't the driver's. It has been started.
@@ -823,119 +822,6 @@ fn Rig.begin(edit self, measure_zero: Bool = false, amps: [F64; 3] = [2.0, -0.5,
   @board.motor.amps = amps
 }
 
-fn Rig.loaded_settings(self) -> Settings { (@driver.loaded else panic("it's running")).settings }
-
-// A rig that has measured its zero while it ran, with each step checked.
-fn zeroed_rig(amplitude: Amplitude = 10_000) -> Rig {
-  var rig = drifted_rig()
-  rig.begin()
-  for _ in 0..3 {
-    expect rig.read_and_drive(amplitude: amplitude) == drifted_reading
-  }
-
-  before = rig.loaded_settings()
-  expect rig.read_and_drive(measure_zero: true, amplitude: amplitude) == drifted_reading
-  expect rig.loaded_settings() == Settings { ..before, triggers: [990, none] }
-  expect rig.read_and_drive(amplitude: amplitude) == drifted_reading
-  expect rig.driver.zero_code() == 2048
-  expect rig.read_and_drive(amplitude: amplitude) == :unmeasured
-  expect rig.driver.zero_code() == 2068
-  rig
-}
-
-test "one period measures the zero, and later readings go by it" {
-  amplitude = each(u16(10_000), 50_000)
-  var rig = zeroed_rig(amplitude)
-  for _ in 0..5 {
-    expect rig.read_and_drive(amplitude: amplitude) == true_reading
-  }
-}
-
-test "the first voltage may ask for the zero, whose sample never trips the limit" {
-  var rig = drifted_rig(true_zero: 3500)
-  rig.begin(measure_zero: true)
-  expect rig.read_and_drive() == :unmeasured
-  expect rig.driver.zero_code() == 3500
-  for _ in 0..3 { expect rig.read_and_drive() == true_reading }
-}
-
-// Waits for the next period, and reads the one that has ended as if this were its first code.
-fn Rig.next_reading_of(edit self, code: u16?) -> Reading {
-  _ = @finish_period()
-  with Bridge = edit @board {
-    Bridge.codes.answer_next([code, Bridge.codes()[1]])
-    @driver.read_currents()
-  }
-}
-
-test "a clipped or missing code leaves the zero as it was, and isn't a fault" {
-  (code, zero): (u16?, u16) = each((0, 2048), (4095, 2048), (none, 2048), (1, 1), (4094, 4094))
-  var rig = drifted_rig()
-  rig.begin()
-  for asks in [true, false] { expect rig.read_and_drive(asks) == drifted_reading }
-  expect rig.next_reading_of(code) == :unmeasured
-  expect rig.driver.zero_code() == zero
-  expect rig.driver.state == :running
-}
-
-test "a period with no new voltage measures the zero again" {
-  var rig = drifted_rig()
-  rig.begin()
-  expect rig.read_and_drive(measure_zero: true) == drifted_reading
-  expect rig.next_reading() == drifted_reading
-  for code in [u16(2068), 2070] {
-    expect rig.next_reading_of(code) == :unmeasured
-    expect rig.driver.zero_code() == code
-    rig.drive()
-  }
-
-  expect rig.next_reading() is :all_three(_)
-}
-
-test "a voltage that's replaced takes its request with it" {
-  var rig = drifted_rig()
-  rig.drive(measure_zero: true)
-  rig.begin()
-  for _ in 0..3 { expect rig.read_and_drive() == drifted_reading }
-}
-
-// Ends the run for this reason, and starts another that doesn't ask for the zero.
-fn Rig.restart_after(edit self, problem: Problem) {
-  match problem {
-    :not_started => @stop()
-    :overcurrent => @trip()
-    :missed_deadline => _ = @finish_period()
-  }
-
-  zero = @driver.zero_code()
-  expect @next_reading() fails _
-  if problem != :not_started {
-    expect @driver.state == :faulted(problem)
-    @clear_fault()
-  }
-
-  expect @driver.state == :stopped and @driver.zero_code() == zero
-  @start()
-  @begin()
-}
-
-test "a measured zero outlasts a stop or a fault" {
-  var rig = zeroed_rig()
-  rig.restart_after(each(Problem.all))
-  expect rig.driver.zero_code() == 2068
-  for _ in 0..3 { expect rig.read_and_drive() == true_reading }
-}
-
-test "a stop or a fault drops a request that hasn't been read" {
-  var rig = drifted_rig()
-  rig.begin()
-  _ = rig.read_and_drive(measure_zero: true)
-  if each(true, false) { _ = rig.read_and_drive() }
-  rig.restart_after(each(Problem.all))
-  for _ in 0..3 { expect rig.read_and_drive() == drifted_reading }
-  expect rig.driver.zero_code() == 2048
-}
-
 test "readings that were for the zero count toward the eight" {
   var rig = drifted_rig(band: 200_000)
   rig.drive(measure_zero: true, amplitude: 1000, angle: 0)
@@ -953,153 +839,6 @@ test "readings that were for the zero count toward the eight" {
   }
 }
 
-test "near full voltage a request samples the currents, and the zero stays" {
-  (amplitude, zero) = each((u16(55_000), 2068), (55_200, 2048), (60_000, 2048), (65_535, 2048))
-  var rig = drifted_rig()
-  rig.begin()
-  for asks in [true, false] {
-    expect rig.read_and_drive(asks, amplitude) == drifted_reading
-  }
-
-  expect rig.read_and_drive() == if zero == 2068 { :unmeasured } else { drifted_reading }
-  expect rig.driver.zero_code() == zero
-  expect rig.read_and_drive() == if zero == 2068 { true_reading } else { drifted_reading }
-}
-
-// Which switches are on at each tick of the next period.
-fn Rig.next_switches(self) -> List<[Side; 3]> {
-  var board = copy @board
-  _ = run_to_period_end(edit board)
-  List.filled_by(@driver.timing.period, _ => {
-    board.run_tick()
-    board.switches()
-  })
-}
-
-type Voltage { amplitude: Amplitude, angle: Angle, expected: Currents, asks: Bool }
-
-// What the plain version takes a period's samples to be of.
-type Sampled = currents | zero
-
-// A period with no voltage repeats the one before.
-test "however requests come, no edge moves, and only a settled sample changes the zero" (
-  voltages: List<Voltage?>,
-) {
-  set_time_limit(120s)
-  period = each(260, 400)
-  band: Band? = each(none, 200_000)
-  var rig = drifted_rig(2068, band, period), never_asks = drifted_rig(2068, band, period)
-  var measured = banded_rig(band: band, period: period)
-  rig.begin()
-  never_asks.begin()
-  measured.begin()
-
-  var zero = 2048, running = Sampled.currents, waiting = Sampled.currents
-  for voltage in voltages + [none, none] {
-    (drifted, exact) = (never_asks.next_reading(), measured.next_reading())
-    expect rig.next_reading()
-      == if running == :zero { :unmeasured } else if zero == 2048 { drifted } else { exact }
-    if running == :zero { zero = 2068 }
-    expect rig.driver.zero_code() == zero and never_asks.driver.zero_code() == 2048
-    expect rig.driver.samples_zero() == (waiting == :zero)
-
-    running = waiting
-    Voltage { amplitude, angle, expected, asks } = voltage else continue
-    with Bridge = edit rig.board { rig.driver.set_voltage(amplitude, angle, expected, asks) }
-    with Bridge = edit never_asks.board {
-      never_asks.driver.set_voltage(amplitude, angle, expected)
-    }
-
-    with Bridge = edit measured.board { measured.driver.set_voltage(amplitude, angle, expected) }
-    switches = rig.next_switches()
-    expect switches == never_asks.next_switches()
-    expect rig.driver.was_cut() == never_asks.driver.was_cut()
-
-    // Settling and sampling take 40 ticks.
-    has_room = switches.last_items(40).all(sides => sides == [:low, :low, :low])
-    waiting = if asks and has_room { :zero } else { :currents }
-    expect rig.driver.samples_zero() == (waiting == :zero)
-  }
-}
-
-test "an overcurrent or a period's end that cuts into the reading leaves the zero as it was" {
-  (event, operations, problem): (Event, Int, Problem) =
-    each((:overcurrent, 3, :overcurrent), (:period_ends, 4, :missed_deadline))
-  var rig = drifted_rig()
-  rig.begin(measure_zero: true)
-  _ = rig.finish_period()
-  var bridge = Preempted { board: rig.board, event, operations_left: each(0..operations) }
-  with Bridge = edit bridge { expect rig.driver.read_currents() fails _ }
-  expect rig.driver.state == :faulted(problem) and rig.driver.zero_code() == 2048
-}
-
-test "a first voltage that asks gets its zero, wherever a period ends in the call" {
-  var rig = drifted_rig(true_zero: 3500)
-  var bridge = Preempted { board: rig.board, event: :period_ends, operations_left: each(0..5) }
-  with Bridge = edit bridge { rig.driver.set_voltage(10_000, 5461, measure_zero: true) }
-  rig.board = bridge.board
-  for _ in 0..2 { expect rig.read_and_drive() == :unmeasured }
-  expect rig.driver.zero_code() == 3500
-  expect rig.read_and_drive() == no_current
-}
-
-fn Rig.expect_overcurrent(edit self) {
-  expect @next_reading() fails :overcurrent
-  with Bridge = edit @board { expect Bridge.is_tripped() }
-  expect not @finish_period()
-  expect @start() fails :overcurrent
-}
-
-test "requests that have no room cost no readings" {
-  var rig = drifted_rig(), never_asks = drifted_rig()
-  never_asks.drive(amplitude: 60_000)
-  usual = never_asks.loaded_settings()
-  expect usual.triggers == [235, 295]
-
-  rig.drive(measure_zero: true, amplitude: 60_000)
-  expect rig.read_and_drive(measure_zero: true, amplitude: 60_000) == :unmeasured
-  rig.board.motor.amps = [2.0, -0.5, -1.5]
-  for _ in 0..10 {
-    expect rig.read_and_drive(measure_zero: true, amplitude: 60_000) == drifted_reading
-    expect rig.loaded_settings() == usual and not rig.driver.samples_zero()
-    expect rig.driver.zero_code() == 2048
-  }
-
-  rig.board.motor.amps = [-10.0, 20.0, -10.0]
-  rig.expect_overcurrent()
-}
-
-test "at 50 kHz a request has no room at zero voltage, and isn't kept for a voltage that has" {
-  var rig = drifted_rig(period: 400)
-  rig.drive(measure_zero: true, amplitude: 0, angle: 0)
-  expect rig.loaded_settings().triggers == [85, 145] and not rig.driver.samples_zero()
-
-  expect rig.read_and_drive() == :unmeasured
-  expect rig.loaded_settings().triggers is [some(_), some(_)] and not rig.driver.samples_zero()
-  rig.board.motor.amps = [2.0, -0.5, -1.5]
-
-  expect rig.read_and_drive(measure_zero: true) == drifted_reading
-  expect rig.loaded_settings().triggers == [390, none] and rig.driver.samples_zero()
-
-  expect rig.read_and_drive() == drifted_reading
-  expect rig.driver.zero_code() == 2048 and not rig.driver.samples_zero()
-  expect rig.read_and_drive() == :unmeasured
-  expect rig.driver.zero_code() == 2068
-}
-
-test "a request with no room and one window open reads a current, and not a zero" {
-  var rig = banded_rig()
-  expected = Currents { a: 1_000_000, b: -500_000, c: -500_000 }
-  with Bridge = edit rig.board {
-    rig.driver.set_voltage(65_535, 0, expected, measure_zero: true)
-  }
-
-  expect rig.loaded_settings().triggers == [457, none] and not rig.driver.samples_zero()
-  expect rig.next_reading() == :unmeasured
-  expect rig.next_reading_of(2268) == :only_one(:a, 2_200_000)
-  expect rig.driver.zero_code() == 2048
-}
-
 test "requests that have no room leave a band the currents that it remembers" {
   var rig = drifted_rig(band: 200_000), plain = drifted_rig()
   [a, b, c] = plain.lengths_for(60_000, angle: 5461)
@@ -1108,49 +847,4 @@ test "requests that have no room leave a band the currents that it remembers" {
     expect rig.read_and_drive(measure_zero: true, amplitude: 60_000) == drifted_reading
     expect rig.next_lengths() == [a + 20, b - 20, c - 20]
   }
-}
-
-test "only a running driver says that it samples the zero" {
-  var rig = drifted_rig(period: 400)
-  expect not rig.driver.samples_zero()
-  rig.drive(measure_zero: true)
-  expect rig.driver.samples_zero()
-  match each(Problem.all) {
-    :not_started => rig.stop()
-    :overcurrent => rig.trip()
-    :missed_deadline => _ = rig.finish_period()
-  }
-
-  expect rig.next_reading() fails _
-  expect not rig.driver.samples_zero()
-  rig.clear_fault()
-  rig.start()
-  expect not rig.driver.samples_zero()
-}
-
-test "a caller that keeps asking until the answer is yes gets the zero, for one period's currents" {
-  var rig = drifted_rig(), wants_zero = true, readings = List<Reading>()
-  rig.begin()
-  for step in 0..40 {
-    readings.push(rig.next_reading())
-    rig.drive(measure_zero: wants_zero, amplitude: 60_000, angle: u16(5461 + step * 200))
-    if rig.driver.samples_zero() { wants_zero = false }
-  }
-
-  at = try readings.find(:unmeasured)
-  expect at > 2 and readings[..at].all(reading => reading == drifted_reading)
-  expect readings[at + 1..].all(reading => reading == true_reading)
-  expect rig.driver.zero_code() == 2068
-}
-
-test "a driver that's made with the last one's zero reads truly at another timing" {
-  var rig = zeroed_rig()
-  rig.stop()
-  slower = Timing(period: 2000, dead_time: 20, settle_time: 30, sample_time: 10)
-  zeroed = Sensor { ..test_sensor, zero_code: rig.driver.zero_code() }
-  rig.driver = Driver(slower, zeroed, limit_microamps: 12_000_000)
-  rig.start()
-  rig.begin()
-  for _ in 0..3 { expect rig.read_and_drive() == true_reading }
-  expect rig.loaded_settings().period == 2000 and rig.driver.zero_code() == 2068
 }

@@ -1,10 +1,10 @@
 // A driver on a simulated board, for the tests in this folder.
 
 import monoshunt {
-  Amplitude, Angle, Band, Bridge, Codes, CurrentLimit, Currents, Driver, Reading, Sensor, Settings,
-  Timing,
+  Amplitude, Angle, Band, Bridge, Codes, CurrentLimit, Currents, Driver, Problem, Reading, Sensor,
+  Settings, Timing,
 }
-import monoshunt/simulator { Board, Hardware, Motor }
+import monoshunt/simulator { Board, Hardware, Motor, Side }
 import ../fixtures { pump_sensor, pump_timing }
 
 // A jammed motor whose currents stay wherever a test puts them, so a right reading is exact.
@@ -26,7 +26,7 @@ pub data Setup {
 }
 
 // Nothing handles the board's own overcurrent interrupt, unless a test does.
-pub type Rig { pub driver: Driver, pub board: Board }
+pub type Rig { pub driver: Driver, pub board: Board, sent: Settings? = none }
 
 // The driver hasn't been started.
 pub fn Rig.new(setup: Setup = Setup {}) -> Rig {
@@ -78,8 +78,12 @@ pub fn Rig.set_voltage(
 ) {
   with Bridge = edit @board {
     @driver.set_voltage(amplitude, angle, expected, measure_zero)
+    @sent = Bridge.load.calls.last()?.args.settings
   }
 }
+
+// What the timer was given for the latest voltage.
+pub fn Rig.loaded_settings(self) -> Settings { @sent else panic("no voltage has been set") }
 
 // Runs to the end of the period, and returns whether any switch was on.
 pub fn run_to_period_end(edit board: Board) -> Bool {
@@ -128,6 +132,35 @@ pub fn Rig.expect_overcurrent(edit self) {
   with Bridge = edit @board { expect Bridge.is_tripped() }
   expect not @finish_period()
   expect @start() fails :overcurrent
+}
+
+// Ends the run by a stop, a trip or a skipped period, and has the next reading notice.
+pub fn Rig.end_run(edit self, problem: Problem) {
+  match problem {
+    :not_started => @stop()
+    :overcurrent => @trip()
+    :missed_deadline => _ = @finish_period()
+  }
+
+  expect @next_reading() fails _
+  expect @driver.state == if problem == :not_started { :stopped } else { :faulted(problem) }
+}
+
+// Clears the fault, if there is one, and starts again.
+pub fn Rig.restart(edit self) {
+  if @driver.state is :faulted(_) { @clear_fault() }
+  expect @driver.state == :stopped
+  @start()
+}
+
+// Which switches will be on at each tick of the next period.
+pub fn Rig.next_switches(self) -> List<[Side; 3]> {
+  var board = copy @board
+  _ = run_to_period_end(edit board)
+  List.filled_by(@loaded_settings().period, _ => {
+    board.run_tick()
+    board.switches()
+  })
 }
 
 // Three currents, in microamps.
