@@ -1,8 +1,8 @@
 // Cuts into the driver's calls, between their hardware operations.
 
-import monoshunt { Bridge, Codes, Settings, on_overcurrent }
+import monoshunt { Bridge, Codes, Reading, Settings, on_overcurrent }
 import monoshunt/simulator { Board }
-import ./rig { run_to_period_end }
+import ./rig { Rig, run_to_period_end }
 
 // A board on which something else happens just before one of the driver's operations.
 pub data Preempted { board: Board, event: Event, operations_left: Int }
@@ -60,4 +60,21 @@ pub Preempted is Bridge {
     @count()
     with Bridge = edit @board { Bridge.clear_trip() }
   }
+}
+
+// Starts the driver and handles one period, with a preemption if the count runs out.
+pub fn preempted_cycle(edit rig: Rig, event: Event, edit operations_left: Int) -> Reading? {
+  angle = u16.wrap(Int(rig.board.periods) * 24_064)  // Each period is in a new sector.
+  var bridge = Preempted { board: rig.board, event, operations_left }, reading: Reading? = none
+  with Bridge = edit bridge {
+    {
+      rig.driver.start()
+      reading = rig.driver.read_currents()
+      rig.driver.set_voltage(30_000, angle)
+    } catch _ {}
+  }
+
+  rig.board = bridge.board
+  operations_left = bridge.operations_left
+  reading
 }

@@ -25,8 +25,41 @@ pub data Setup {
   ticks_per_second: F64 = 20e6,
 }
 
+// A short period, which is quick to simulate, and no limit. Its windows are wide, so that high
+// voltages often shut one. The motor holds the `steady` currents.
+pub const quick = Setup {
+  timing: Timing(period: 100, dead_time: 2, settle_time: 13, sample_time: 3),
+  limit: none,
+  motor: Motor { ..held_motor, amps: [3.0, -7.0, 4.0] },
+  ticks_per_second: 2e6,
+}
+
+pub const steady = Currents { a: 3_000_000, b: -7_000_000, c: 4_000_000 }
+
+// Whether a reading measured something, and all of that is the `steady` currents.
+pub fn is_true(reading: Reading) -> Bool {
+  match reading {
+    :all_three(found) => found == steady
+    :only_one(wire, microamps) => microamps == steady.of(wire)
+    :unmeasured => false
+  }
+}
+
+// Keeps the settings that were last loaded. `Bridge.load.calls` would keep them all, which is too
+// much for the longest tests.
+type Recorder { loaded: Settings? = none }
+
+Recorder is Bridge {
+  fn load(edit self, settings: Settings) {
+    @loaded = settings
+    Bridge.load(settings)
+  }
+
+  forward codes, period_number, enable, disable, trip, is_tripped, clear_trip
+}
+
 // Nothing handles the board's own overcurrent interrupt, unless a test does.
-pub type Rig { pub driver: Driver, pub board: Board, sent: Settings? = none }
+pub type Rig { pub driver: Driver, pub board: Board, recorder: Recorder = Recorder {} }
 
 // The driver hasn't been started.
 pub fn Rig.new(setup: Setup = Setup {}) -> Rig {
@@ -77,13 +110,16 @@ pub fn Rig.set_voltage(
   measure_zero: Bool = false,
 ) {
   with Bridge = edit @board {
-    @driver.set_voltage(amplitude, angle, expected, measure_zero)
-    @sent = Bridge.load.calls.last()?.args.settings
+    with Bridge = edit @recorder {
+      @driver.set_voltage(amplitude, angle, expected, measure_zero)
+    }
   }
 }
 
 // What the timer was given for the latest voltage.
-pub fn Rig.loaded_settings(self) -> Settings { @sent else panic("no voltage has been set") }
+pub fn Rig.loaded_settings(self) -> Settings {
+  @recorder.loaded else panic("no voltage has been set")
+}
 
 // Runs to the end of the period, and returns whether any switch was on.
 pub fn run_to_period_end(edit board: Board) -> Bool {
