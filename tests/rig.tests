@@ -59,7 +59,14 @@ Recorder is Bridge {
 }
 
 // Nothing handles the board's own overcurrent interrupt, unless a test does.
-pub type Rig { pub driver: Driver, pub board: Board, recorder: Recorder = Recorder {} }
+pub type Rig {
+  pub driver: Driver,
+  pub board: Board,
+
+  // A test sets this if it turns the switches off in the middle of a period, perhaps in a window.
+  pub may_spoil_samples: Bool = false,
+  recorder: Recorder = Recorder {},
+}
 
 // The driver hasn't been started.
 pub fn Rig.new(setup: Setup = Setup {}) -> Rig {
@@ -136,7 +143,7 @@ pub fn Rig.finish_period(edit self) -> Bool { run_to_period_end(edit @board) }
 // Waits for the next period, and reads the one that has ended.
 pub fn Rig.next_reading(edit self, codes: Codes? = none) -> Reading {
   _ = @finish_period()
-  expect @board.spoiled_samples == 0
+  expect @may_spoil_samples or @board.spoiled_samples == 0
   @read_currents(codes)
 }
 
