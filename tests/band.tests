@@ -240,6 +240,20 @@ test "readings that were for the zero count toward the eight" {
   }
 }
 
+test "a new zero doesn't change the currents that a band remembers" {
+  var rig = Rig(banded)
+  rig.start()
+  rig.set_voltage(0, 0)
+  expect rig.cycle(0, 0, measure_zero: true) == :unmeasured
+  expect rig.next_reading([2058, 2053]) == all_three(100_000, -50_000, -50_000)
+  rig.set_voltage(0, 0)
+  expect next_lengths(rig) == [500, 485, 485]
+
+  expect rig.next_reading([2068, 2053]) == :unmeasured and rig.driver.zero_code() == 2068
+  rig.set_voltage(0, 0)
+  expect next_lengths(rig) == [500, 485, 485]
+}
+
 test "requests that have no room leave a band the currents that it remembers" {
   var rig = Rig(Setup { ..banded, true_zero: 2068 }), plain = Rig()
   plain.start()

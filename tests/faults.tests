@@ -2,7 +2,7 @@
 
 import monoshunt { Amplitude, Angle, Bridge }
 import ./preempted { Preempted, preempted_cycle }
-import ./rig { Rig, is_true, quick, running_rig, steady }
+import ./rig { Rig, all_three, is_true, quick, running_rig, steady }
 
 // Overcurrents.
 
@@ -108,6 +108,32 @@ test "clearing a trip that the driver hasn't seen doesn't bring the switches bac
   rig.trip()
   rig.clear_fault()
   for _ in 0..2 { expect not rig.finish_period() }
+}
+
+test "a fault keeps its first cause, and one clearing ends a later overcurrent too" {
+  var rig = Rig()
+  rig.begin()
+  _ = rig.finish_period()
+  expect rig.next_reading() fails :missed_deadline
+  rig.trip()
+  expect rig.read_currents() fails :missed_deadline
+  expect rig.start() fails :missed_deadline
+  expect rig.set_voltage() fails :missed_deadline
+
+  rig.clear_fault()
+  rig.begin()
+  expect rig.next_reading([2248, 2198]) == all_three(2_000_000, -500_000, -1_500_000)
+}
+
+test "clearing the fault of a running driver that has none stops it" {
+  var rig = Rig()
+  rig.begin()
+  expect rig.finish_period()
+  expect rig.clear_fault() succeeds
+  expect not rig.finish_period()
+  expect rig.driver.state == :stopped
+  expect rig.read_currents() fails :not_started
+  expect rig.set_voltage() fails :not_started
 }
 
 // Any calls, in any order.

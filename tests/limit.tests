@@ -1,6 +1,6 @@
 // The driver's own limit on the currents.
 
-import monoshunt { Bridge, Currents, Driver, Reading }
+import monoshunt { Bridge, Currents, Driver, Reading, Sensor }
 import sim
 import tasks
 import monoshunt/simulator { Motor }
@@ -102,6 +102,16 @@ test "the limit goes by the measured zero" {
   asks.expect_overcurrent()
 }
 
+test "readings and the limit go by the measured zero of an amplifier that inverts" {
+  sensor = Sensor { ..pump_sensor, microamps_per_code: -10_000 }
+  var rig = Rig(Setup { sensor, true_zero: 2068 })
+  rig.begin(measure_zero: true)
+  expect rig.cycle() == :unmeasured and rig.driver.zero_code() == 2068
+  expect rig.next_reading([1868, 1918]) == all_three(2_000_000, -500_000, -1_500_000)
+  expect rig.next_reading([868, 1468]) == all_three(12_000_000, -6_000_000, -6_000_000)
+  expect rig.next_reading([867, 1468]) fails :overcurrent
+}
+
 // Samples that clip the converter.
 
 test "a clipped sample trips the limit, whether that's inside the converter's range or beyond it" {
@@ -150,6 +160,15 @@ test "currents inside the range that a measured zero leaves are reported" {
 }
 
 // Samples that the limit passes over.
+
+test "missing samples are no fault, and the limit goes by the one that's left" {
+  var rig = Rig()
+  rig.begin()
+  expect rig.next_reading([none, 2198]) == :only_one(:c, -1_500_000)
+  expect rig.next_reading([2248, none]) == :only_one(:a, 2_000_000)
+  expect rig.next_reading([none, none]) == :unmeasured
+  expect rig.next_reading([none, 3249]) fails :overcurrent
+}
 
 test "a clipped sample of the zero is no overcurrent" {
   var rig = Rig(lopsided)

@@ -1,9 +1,23 @@
 // The voltages and readings of a healthy driver.
 
-import monoshunt { Amplitude, Angle, Driver, Timing }
+import monoshunt { Amplitude, Angle, Driver, Sensor, Timing }
+import sim
+import tasks
 import monoshunt/simulator { Motor }
-import ../fixtures { pump_sensor }
+import ../fixtures { pump_sensor, pump_timing }
 import ./rig { Rig, Setup, is_true, quick, running_rig, steady }
+
+test "a sensor panics where it's made if its zero is at an end of its range, or its scale is 0" {
+  (zero_code, microamps_per_code): (u16, i32) = each((0, 10_000), (4095, 10_000), (2048, 0))
+  sim.allow_panics(1)
+  expect tasks.isolated(() => Sensor { zero_code, highest_code: 4095, microamps_per_code }) fails _
+}
+
+test "a sensor's zero may be one code from an end, and its scale may be the smallest" {
+  (zero_code, microamps_per_code): (u16, i32) = each((1, 1), (4094, -1))
+  sensor = Sensor { zero_code, highest_code: 4095, microamps_per_code }
+  expect Driver(pump_timing(), sensor).zero_code() == zero_code
+}
 
 test "the driver converts millivolts right up to the supply's reach, and refuses more" {
   driver = Driver(Timing(5000, 100, 150, 50), pump_sensor)

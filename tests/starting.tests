@@ -51,6 +51,14 @@ test "stopping turns everything off, and a restart reports nothing from before i
   expect rig.cycle(0, 0) == :all_three(steady)
 }
 
+test "a stop undoes a start that has had no voltage" {
+  var rig = Rig()
+  rig.start()
+  rig.stop()
+  expect rig.read_currents() fails :not_started
+  expect rig.set_voltage() fails :not_started
+}
+
 // The first voltage may come at any moment.
 
 test "start-up code may set the first voltage at any tick, with an interrupt waiting" {

@@ -90,6 +90,19 @@ test "a voltage that's replaced takes its request with it" {
   for _ in 0..3 { expect rig.cycle() == drifted_reading }
 }
 
+test "well after the start, a voltage that's replaced takes its request with it too" {
+  var rig = Rig()
+  rig.begin()
+  for _ in 0..5 { _ = rig.cycle() }
+  _ = rig.cycle(measure_zero: true)
+  expect rig.driver.samples_zero()
+  expect rig.set_voltage(angle: 38_229) succeeds
+  expect not rig.driver.samples_zero()
+  _ = rig.cycle()
+  expect rig.next_reading([2198, 2248]) == all_three(-2_000_000, 500_000, 1_500_000)
+  expect rig.driver.zero_code() == 2048
+}
+
 // Requests that have no room.
 
 test "near full voltage a request samples the currents, and the zero stays" {
