@@ -6,10 +6,11 @@ pub module
 must not panic
 must terminate
 
-import ./core/compensation { Reports }
+import ./core/dead_time
 import ./core/correction { Corrections }
 import ./core/currents
 import ./core/modulation
+import ./core/reports { Reports }
 import ./core/settings { Plan }
 import ./core/timing
 
@@ -27,7 +28,7 @@ pub type Codes = currents.Codes
 pub type Currents = currents.Currents
 pub type Reading = currents.Reading
 pub type CurrentLimit = currents.CurrentLimit
-pub type Band = compensation.Band
+pub type Band = dead_time.Band
 
 // The hardware: a timer that runs freely, six switches, a converter, and a latch. The switches
 // follow the timer only while they're enabled and the latch is clear. Otherwise all six are off. A
@@ -416,7 +417,7 @@ pub fn Driver.set_voltage(
   measure_zero: Bool = false,
 ) fails Problem uses Bridge {
   spec used = expected else (old @reports).currents()
-  spec added = (old @band_microamps).map(band => compensation.corrections(old @timing, band, used))
+  spec added = (old @band_microamps).map(band => dead_time.ticks_to_add(old @timing, band, used))
   spec usual = settings.plan(old @timing, amplitude, angle, added)
   spec planned = if measure_zero { usual.for_zero(old @timing) } else { usual }
 
@@ -475,7 +476,7 @@ pub fn Driver.set_voltage(
   claim before Bridge.load(sent) {
     if old @band_microamps is some(band)
         and not planned.is_cut
-        and compensation.fills_band(used, band) {
+        and dead_time.fills_band(used, band) {
       sent.delivers_with_pauses(old @timing, amplitude, angle, [used.a, used.b, used.c])
     }
   }
@@ -484,9 +485,9 @@ pub fn Driver.set_voltage(
   spec asked = modulation.modulate(old @timing, amplitude, angle)
   claim before Bridge.load(sent) {
     every wire: Wire {
-      dead_time = old @timing.dead_time
-      width = sent.leg(wire).low_on - sent.leg(wire).low_off - dead_time
-      -dead_time <= width - asked.of(wire) <= dead_time
+      pause = old @timing.dead_time
+      width = sent.leg(wire).low_on - sent.leg(wire).low_off - pause
+      -pause <= width - asked.of(wire) <= pause
     }
   }
 
@@ -514,7 +515,7 @@ pub fn Driver.set_voltage(
 
   proof {
     if @band_microamps is some(band) {
-      compensation.pauses_are_made_up(@timing, amplitude, angle, band, used)
+      dead_time.pauses_are_made_up(@timing, amplitude, angle, band, used)
     }
   }
 
@@ -563,7 +564,7 @@ pub fn Driver.zero_code(self) -> u16 {
 }
 
 fn Driver.corrections(self, expected: Currents?) -> Corrections? {
-  compensation.corrections(@timing, try @band_microamps, expected else @reports.currents())
+  dead_time.ticks_to_add(@timing, try @band_microamps, expected else @reports.currents())
 }
 
 fn Driver.check_started(self) fails Problem {

@@ -1,6 +1,5 @@
 // The rules as the switches and the sensor see them, one tick at a time. Only proofs use this file.
 
-import ./core/compensation { Reports }
 import ./core/currents {
   Codes, CurrentLimit, Currents, Reading, Sensor, is_over_limit, reconstruct,
 }
@@ -166,47 +165,4 @@ pub proof fn trips_are_true(
   require Reading.all_three(currents).is_within(limit), is_in_range(currents, sensor, plan.settings)
 
   claim not is_over_limit(sensor, plan, codes, limit)
-}
-
-spec fn current_in(reading: Reading, wire: Wire) -> Int? {
-  match reading {
-    :all_three(found) => found.of(wire)
-    :only_one(measured, microamps) => if measured == wire { microamps } else { none }
-    :unmeasured => none
-  }
-}
-
-// How many readings in a row, up to the latest, have gone without this wire.
-spec fn readings_without(readings: [Reading], wire: Wire) -> Int {
-  claim 0 <= result <= readings.size
-
-  latest = readings.last() else return 0
-  if current_in(latest, wire) is not none { return 0 }
-  readings_without(readings[..readings.size - 1], wire) + 1
-}
-
-// The last current that was reported for a wire. It's 0 until there's one, and again once eight
-// readings in a row have gone without that wire.
-spec fn last_reported(readings: [Reading], wire: Wire) -> Int? {
-  missed = readings_without(readings, wire)
-  if missed == readings.size or missed >= 8 { return 0 }
-  current_in(readings[readings.size - 1 - missed], wire)
-}
-
-// After any readings, that's the current that the reports give.
-pub fn reported_after(readings: [Reading], wire: Wire) -> Int {
-  claim result == last_reported(readings, wire)
-
-  var reports = Reports {}
-  for at, reading in readings {
-    invariant reports.currents().of(wire) == last_reported(readings[..at], wire)
-    invariant {
-      missed = readings_without(readings[..at], wire)
-      reports.wires[Int(wire)].readings_left == if missed == at { 0 } else { max(8 - missed, 0) }
-    }
-
-    reports = reports.updated(reading)
-  }
-
-  reports.currents().of(wire)
 }

@@ -6,7 +6,7 @@
 must not panic
 
 import ./correction { Correction, Corrections }
-import ./currents { Currents, Reading }
+import ./currents { Currents }
 import ./modulation { Amplitude, Angle, Wire, modulate }
 import ./settings { plan }
 import ./timing { Timing }
@@ -15,7 +15,7 @@ import ./timing { Timing }
 // since its ripple may turn it around within the period.
 pub type Band = Int where 1 <= it <= 1_000_000_000
 
-pub fn corrections(timing: Timing, band: Band, currents: Currents) -> Corrections {
+pub fn ticks_to_add(timing: Timing, band: Band, currents: Currents) -> Corrections {
   claim every wire: Wire {
     share = timing.dead_time * currents.of(wire) / band
     result[Int(wire)] == max(-timing.dead_time, min(share, timing.dead_time))
@@ -28,13 +28,13 @@ pub fn corrections(timing: Timing, band: Band, currents: Currents) -> Correction
   }
 
   [
-    correction_for(timing, band, currents.a),
-    correction_for(timing, band, currents.b),
-    correction_for(timing, band, currents.c),
+    ticks_for(timing, band, currents.a),
+    ticks_for(timing, band, currents.b),
+    ticks_for(timing, band, currents.c),
   ]
 }
 
-fn correction_for(timing: Timing, band: Band, microamps: Int) -> Correction {
+fn ticks_for(timing: Timing, band: Band, microamps: Int) -> Correction {
   // Limiting the current first keeps the product small, whatever the caller expects.
   timing.dead_time * microamps.clamp(-band, band) / band
 }
@@ -51,7 +51,7 @@ pub proof fn pauses_are_made_up(
   band: Band,
   currents: Currents,
 ) {
-  planned = plan(timing, amplitude, angle, corrections(timing, band, currents))
+  planned = plan(timing, amplitude, angle, ticks_to_add(timing, band, currents))
 
   claim if fills_band(currents, band) and not planned.is_cut {
     planned.settings.delivers_with_pauses(timing, amplitude, angle, [
@@ -67,41 +67,5 @@ pub proof fn pauses_are_made_up(
     prove planned.settings.leg(:a).ticks_high(currents.of(:a)) == asked.of(:a)
     prove planned.settings.leg(:b).ticks_high(currents.of(:b)) == asked.of(:b)
     prove planned.settings.leg(:c).ticks_high(currents.of(:c)) == asked.of(:c)
-  }
-}
-
-// A correction can shut the very window that would show that its current has changed. So a wire's
-// current is forgotten after this many readings in a row without it.
-const report_lifetime = 8
-
-type ReadingsLeft = Int where 0 <= it <= report_lifetime
-
-// One wire's last reported current, or 0 if there's none.
-pub data Report { microamps: Int = 0, readings_left: ReadingsLeft = 0 }
-
-// The currents to correct for when the caller expects none.
-pub data Reports { wires: [Report; 3] = [Report {}; 3] }
-
-pub fn Reports.currents(self) -> Currents {
-  Currents { a: @wires[0].microamps, b: @wires[1].microamps, c: @wires[2].microamps }
-}
-
-pub fn Reports.updated(self, reading: Reading) -> Reports {
-  [a, b, c] = @wires
-  Reports { wires: [a.updated(reading, :a), b.updated(reading, :b), c.updated(reading, :c)] }
-}
-
-fn Report.updated(self, reading: Reading, wire: Wire) -> Report {
-  match reading {
-    :all_three(found) => Report { microamps: found.of(wire), readings_left: report_lifetime }
-    :only_one(measured, microamps) if measured == wire => Report {
-      microamps,
-      readings_left: report_lifetime,
-    }
-    else => if @readings_left > 1 {
-      Report { ..self, readings_left: @readings_left - 1 }
-    } else {
-      Report {}
-    }
   }
 }
