@@ -17,7 +17,7 @@ pub port World {
 }
 
 // What `Bridge` describes, a period at a time.
-type Hardware {
+type BridgeModel {
   loaded: Settings? = none,
 
   // The settings that the switches have followed through all of this period so far, and through all
@@ -37,7 +37,7 @@ type Hardware {
   sampled: Settings? = none,
 }
 
-fn Hardware.let_time_pass(edit self) {
+fn BridgeModel.let_time_pass(edit self) {
   if World.is_current_too_high() { @latch() }
 
   // The model stops short of 2^32 periods unseen, since the number would then look unchanged.
@@ -50,19 +50,19 @@ fn Hardware.let_time_pass(edit self) {
   if periods >= 2 { @start_period() }
 }
 
-fn Hardware.start_period(edit self) {
+fn BridgeModel.start_period(edit self) {
   @is_enabled = @is_enabled or @will_enable
   @will_enable = false
   @finished = @followed
   @followed = if @is_enabled and not @is_latched { @loaded } else { none }
 }
 
-fn Hardware.latch(edit self) {
+fn BridgeModel.latch(edit self) {
   @is_latched = true
   @followed = none
 }
 
-Hardware is Bridge {
+BridgeModel is Bridge {
   fn load(edit self, settings: Settings) {
     @let_time_pass()
     @loaded = settings
@@ -116,7 +116,7 @@ spec fn is_plan_of(plan: Plan?, settings: Settings?, timing: Timing) -> Bool {
 
 // Whether a running driver's plans are the timer's. They're a step behind from the start of a
 // period until `read_currents`. Once the latch is set, or a period is missed, the next call faults.
-spec fn is_mirror(driver: Driver, hardware: Hardware) -> Bool {
+spec fn is_mirror(driver: Driver, hardware: BridgeModel) -> Bool {
   hardware.period_number == driver.period_number +% hardware.unseen_periods
     and is_plan_of(driver.loaded, hardware.loaded, driver.timing)
     and (hardware.is_latched or match hardware.unseen_periods {
@@ -128,7 +128,7 @@ spec fn is_mirror(driver: Driver, hardware: Hardware) -> Bool {
 }
 
 // These claims hold after any calls of its methods, in any order.
-pub type Inverter { driver: Driver, hardware: Hardware }
+pub type Inverter { driver: Driver, hardware: BridgeModel }
   // The switches are enabled just when the driver says that it's running.
   claim (@driver.state == :running) == (@hardware.is_enabled or @hardware.will_enable)
   claim if @driver.state == :running { is_mirror(@driver, @hardware) }
@@ -152,7 +152,7 @@ pub fn Inverter.new(
   limit: CurrentLimit? = none,
   band: Band? = none,
 ) -> Inverter {
-  Inverter { driver: Driver(timing, sensor, limit, band), hardware: Hardware { period_number } }
+  Inverter { driver: Driver(timing, sensor, limit, band), hardware: BridgeModel { period_number } }
 }
 
 pub fn Inverter.wait(edit self) { @hardware.let_time_pass() }
@@ -200,7 +200,7 @@ pub fn Inverter.read_currents(edit self) -> Reading {
 
   // Likewise the driver only sets the latch if a wire really was over its limit, or had reached
   // an end of the converter's range, in such a period.
-  claim if Hardware.trip called {
+  claim if BridgeModel.trip called {
     @driver.limit_microamps is some(limit)
       and @hardware.sampled is some(settings)
       and every currents: Currents {
@@ -265,11 +265,11 @@ Punctual is World {
   fn codes(self) -> Codes { World.codes() }
 }
 
-// A voltage, the currents that are expected with it, and whether it asks for the zero.
-pub type Request = (Amplitude, Angle, Currents?, Bool)
+// What one call of `set_voltage` is given.
+pub data Voltage { amplitude: Amplitude, angle: Angle, expected: Currents?, measure_zero: Bool }
 
 // The interrupt's handler, which is done before its period ends.
-fn serve(edit inverter: Inverter, request: Request) {
+fn serve(edit inverter: Inverter, voltage: Voltage) {
   // It's on time if a period has just started, or if it was waiting when the first voltage was set.
   spec unseen = old inverter.hardware.unseen_periods
   spec is_on_time = unseen == 1 or (unseen == 0 and old inverter.driver.active is none)
@@ -283,7 +283,7 @@ fn serve(edit inverter: Inverter, request: Request) {
 
   with World = Punctual { operations_left: none } {
     _ = inverter.read_currents()
-    inverter.set_voltage(request.0, request.1, request.2, request.3)
+    inverter.set_voltage(voltage.amplitude, voltage.angle, voltage.expected, voltage.measure_zero)
   }
 }
 
@@ -292,9 +292,9 @@ fn serve(edit inverter: Inverter, request: Request) {
 pub fn run_from_first_voltage(
   edit inverter: Inverter,
   period_ends_at: u8?,
-  first: Request,
-  waiting: Request?,
-  later: [Request],
+  first: Voltage,
+  waiting: Voltage?,
+  later: [Voltage],
 ) {
   require inverter.driver.state == :starting
 
@@ -302,14 +302,14 @@ pub fn run_from_first_voltage(
   claim if succeeds { inverter.driver.state == :running } else { inverter.hardware.is_latched }
 
   with World = Punctual { operations_left: period_ends_at } {
-    inverter.set_voltage(first.0, first.1, first.2, first.3)
+    inverter.set_voltage(first.amplitude, first.angle, first.expected, first.measure_zero)
   }
 
   // The steps show that each interrupt is on time. Without them the proof needs a long search.
   prove inverter.driver.state == :running and inverter.hardware.unseen_periods == 0
   prove inverter.driver.active is none
-  if waiting is some(request) { serve(edit inverter, request) }
-  for request in later {
+  if waiting is some(voltage) { serve(edit inverter, voltage) }
+  for voltage in later {
     // Each interrupt leaves the driver in step with the timer, as the first voltage did.
     invariant inverter.driver.state == :running and inverter.hardware.unseen_periods == 0
 
@@ -317,6 +317,6 @@ pub fn run_from_first_voltage(
 
     // Exactly one period has ended, so this interrupt is on time too.
     prove inverter.driver.state == :running and inverter.hardware.unseen_periods == 1
-    serve(edit inverter, request)
+    serve(edit inverter, voltage)
   }
 }

@@ -419,7 +419,7 @@ pub fn Driver.set_voltage(
   spec used = expected else (old @reports).currents()
   spec added = (old @band_microamps).map(band => dead_time.ticks_to_add(old @timing, band, used))
   spec usual = settings.plan(old @timing, amplitude, angle, added)
-  spec planned = if measure_zero { usual.for_zero(old @timing) } else { usual }
+  spec planned = if measure_zero { usual.with_zero_if_room(old @timing) } else { usual }
 
   // Nothing stops a healthy driver, and one that's starting does enable the switches.
   claim fails
@@ -523,7 +523,7 @@ pub fn Driver.set_voltage(
   is_first = @state == :starting
   if is_first { @period_number = Bridge.period_number() }
   var plan = settings.plan(@timing, amplitude, angle, @corrections(expected))
-  if measure_zero { plan = plan.for_zero(@timing) }
+  if measure_zero { plan = plan.with_zero_if_room(@timing) }
   Bridge.load(plan.settings)
   @loaded = plan
   if is_first {

@@ -6,7 +6,7 @@ import ./timing { Timing }
 fn plan_at(amplitude: u16, angle: u16, measure_zero: Bool = false) -> Plan {
   timing = Timing(period: 5000, dead_time: 100, settle_time: 250, sample_time: 50)
   usual = settings.plan(timing, amplitude, angle)
-  if measure_zero { usual.for_zero(timing) } else { usual }
+  if measure_zero { usual.with_zero_if_room(timing) } else { usual }
 }
 
 fn read_at(amplitude: u16, angle: u16, codes: Codes) -> Reading {

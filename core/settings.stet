@@ -4,7 +4,7 @@ must not panic
 
 import ./correction { Corrected, Corrections, correct, wanted_width }
 import ./modulation { Amplitude, Angle, Sector, Wire, is_voltage, modulate }
-import ./shifting { Pulse, has_room, place }
+import ./shifting { Pulse, can_open_both_windows, place }
 import ./timing { Timing }
 
 // The ticks at which one wire's two switches move. The low switch is on at the start of the period.
@@ -143,9 +143,10 @@ pub fn plan(
     not result.settings.leg(wire).has_width(timing, wanted_width(asked, corrections, wire))
   }
 
-  // The converter is triggered only where its sample is good, and wherever the pulses have room.
+  // The converter is triggered only where its sample is good, and wherever a window can open.
   claim result.is_sound(timing) and not result.is_for_zero
-  claim (result.settings.triggers is [some(_), some(_)]) == has_room(timing, corrected.widths)
+  claim (result.settings.triggers is [some(_), some(_)])
+    == can_open_both_windows(timing, corrected.widths)
   claim if corrections is none {
     (result.settings.triggers[0] is none) == (timing.span() - asked.middle < timing.window())
       and (result.settings.triggers[1] is none) == (asked.middle < timing.window())
@@ -181,7 +182,7 @@ pub fn plan(
 
 // The same pulses, with a sample of the sensor's zero in place of the currents'. Pulses that end
 // too late leave no room for it, and then the plan stays as it is.
-pub fn Plan.for_zero(self, timing: Timing) -> Plan {
+pub fn Plan.with_zero_if_room(self, timing: Timing) -> Plan {
   claim result.is_for_zero or result == self
   claim result.is_cut == @is_cut
   claim result.settings.legs == @settings.legs and result.settings.period == @settings.period

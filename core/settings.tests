@@ -82,7 +82,7 @@ test "corrections can shut either window, or both" {
 
 test "the zero is sampled as the period ends, and no edge moves for it" {
   usual = plan(pump_timing(), each(u16(0), 10_000, 50_000), 5461, each(none, [20, -20, -20]))
-  expect usual.for_zero(pump_timing()).settings
+  expect usual.with_zero_if_room(pump_timing()).settings
     == Settings { ..usual.settings, triggers: [990, none] }
 }
 
@@ -90,11 +90,11 @@ test "the zero is sampled only if the last switch to move has a whole settling t
   timing = pump_timing()
   fits = plan(timing, 55_000, 5461, [0, 0, 0])
   expect fits.settings.leg(:a).low_on == 960
-  expect fits.for_zero(timing).settings.triggers == [990, none]
+  expect fits.with_zero_if_room(timing).settings.triggers == [990, none]
 
   too_late = plan(timing, 55_000, 5461, [1, 0, 0])
   expect too_late.settings.leg(:a).low_on == 961
-  expect too_late.for_zero(timing) == too_late
+  expect too_late.with_zero_if_room(timing) == too_late
 }
 
 test "a shorter pulse that's shifted to end last can leave the zero no room" {
@@ -103,7 +103,7 @@ test "a shorter pulse that's shifted to end last can leave the zero no room" {
   timing = pump_timing(period)
   usual = plan(timing, amplitude, angle)
   expect Wire.all.filter(wire => usual.settings.leg(wire).low_on > period - 40) == [last]
-  expect usual.for_zero(timing) == usual
+  expect usual.with_zero_if_room(timing) == usual
 }
 
 test "the zero has room at every angle up to 55,000, or 52,000 with any corrections" {
@@ -116,7 +116,7 @@ test "the zero has room at every angle up to 55,000, or 52,000 with any correcti
   }
 
   for angle in 0..65_536 {
-    expect plan(timing, amplitude, u16(angle), added).for_zero(timing).settings.triggers
+    expect plan(timing, amplitude, u16(angle), added).with_zero_if_room(timing).settings.triggers
       == [990, none]
   }
 }

@@ -43,7 +43,7 @@ pub fn Pulses.has_second_window(self, timing: Timing) -> Bool {
 
 // Whether both windows can be opened. The middle wire has to be low through the first and high
 // through the second, while the longest is high and the shortest is low through both.
-pub spec fn has_room(timing: Timing, widths: Widths) -> Bool {
+pub spec fn can_open_both_windows(timing: Timing, widths: Widths) -> Bool {
   span = timing.span()
   min(widths.middle, span - widths.middle) >= timing.window()
     and min(widths.longest, span - widths.shortest) >= 2 * timing.window()
@@ -57,10 +57,10 @@ pub fn place(timing: Timing, widths: Widths) -> Pulses {
   claim result.middle.fits(timing, widths.middle)
   claim result.shortest.fits(timing, widths.shortest)
 
-  // Both windows open if there's room, and otherwise nothing moves.
+  // Both windows open if they can, and otherwise nothing moves.
   claim (result.has_first_window(timing) and result.has_second_window(timing))
-    == has_room(timing, widths)
-  claim if not has_room(timing, widths) {
+    == can_open_both_windows(timing, widths)
+  claim if not can_open_both_windows(timing, widths) {
     result.longest.is_centered(timing)
       and result.middle.is_centered(timing)
       and result.shortest.is_centered(timing)
