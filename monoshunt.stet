@@ -324,7 +324,7 @@ pub fn Driver.read_currents(edit self) -> Reading fails Problem uses Bridge {
       and @limit_microamps is some(limit)
       and old @active is some(finished)
       and last Bridge.codes() returned codes
-      and currents.is_over_limit(old @sensor, finished, codes, limit))
+      and currents.measure(old @sensor, finished, codes).is_over_limit(limit))
 
   // Nothing stops a healthy driver.
   claim fails
@@ -353,7 +353,7 @@ pub fn Driver.read_currents(edit self) -> Reading fails Problem uses Bridge {
   claim if succeeds {
     if old @state == :running and old @active is some(finished) {
       last Bridge.codes() returned codes
-        and result == currents.reconstruct(old @sensor, finished, codes)
+        and result == currents.measure(old @sensor, finished, codes).reading
         and @sensor == currents.recalibrate(old @sensor, finished, codes)
     } else {
       result == :unmeasured and @sensor == old @sensor
@@ -388,15 +388,15 @@ pub fn Driver.read_currents(edit self) -> Reading fails Problem uses Bridge {
   @check_period(called_in)
   @check_period(Bridge.period_number())
   finished = replace(edit @active, @loaded) else return :unmeasured
-  if @limit_microamps is some(limit) and currents.is_over_limit(@sensor, finished, codes, limit) {
+  measured = currents.measure(@sensor, finished, codes)
+  if @limit_microamps is some(limit) and measured.is_over_limit(limit) {
     Bridge.trip()
     @fault(:overcurrent)
   }
 
-  reading = currents.reconstruct(@sensor, finished, codes)
   @sensor = currents.recalibrate(@sensor, finished, codes)
-  if @band_microamps is not none { @reports = @reports.updated(reading) }
-  reading
+  if @band_microamps is not none { @reports = @reports.updated(measured.reading) }
+  measured.reading
 }
 
 // Sets the voltage from the next period on. It faults unless it's done within the same period as

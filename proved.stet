@@ -1,8 +1,6 @@
 // The rules as the switches and the sensor see them, one tick at a time. Only proofs use this file.
 
-import ./core/currents {
-  Codes, CurrentLimit, Currents, Reading, Sensor, is_over_limit, reconstruct,
-}
+import ./core/currents { Codes, CurrentLimit, Currents, Reading, Sensor, measure }
 import ./core/modulation { Sector, Wire }
 import ./core/settings { Plan, Settings }
 import ./core/timing { Timing }
@@ -148,7 +146,7 @@ pub proof fn readings_are_true(
 ) {
   require plan.is_sound(timing), could_give(currents, timing, sensor, plan.settings, codes)
 
-  claim is_true_of(reconstruct(sensor, plan, codes), currents)
+  claim is_true_of(measure(sensor, plan, codes).reading, currents)
 }
 
 // Currents that are within the limit and the converter's range never trip it.
@@ -164,5 +162,5 @@ pub proof fn trips_are_true(
   require clips_truly(currents, timing, sensor, plan.settings, codes)
   require Reading.all_three(currents).is_within(limit), is_in_range(currents, sensor, plan.settings)
 
-  claim not is_over_limit(sensor, plan, codes, limit)
+  claim not measure(sensor, plan, codes).is_over_limit(limit)
 }

@@ -2,7 +2,7 @@
 
 must not panic
 
-import ./modulation { Wire }
+import ./modulation { Sector, Wire }
 import ./settings { Plan }
 
 // How the converter's codes stand for the current that the bridge draws from its supply.
@@ -65,12 +65,15 @@ spec fn explains(sensor: Sensor, code: u16?, microamps: Int) -> Bool {
   code is some(n) and (n - sensor.zero_code) * sensor.microamps_per_code == microamps
 }
 
-pub fn reconstruct(sensor: Sensor, plan: Plan, codes: Codes) -> Reading {
+// What a period's samples say of its currents. The reading leaves out a clipped one.
+pub data Measurement { reading: Reading, is_clipped: Bool }
+
+pub fn measure(sensor: Sensor, plan: Plan, codes: Codes) -> Measurement {
   spec first_is_good = not plan.is_for_zero and is_good(sensor, plan, codes, 0)
   spec second_is_good = not plan.is_for_zero and is_good(sensor, plan, codes, 1)
 
   // The sensor carries the currents of the wires that are high, and the three add up to nothing.
-  claim match result {
+  claim match result.reading {
     :all_three(currents) => first_is_good
       and second_is_good
       and currents.a + currents.b + currents.c == 0
@@ -89,14 +92,26 @@ pub fn reconstruct(sensor: Sensor, plan: Plan, codes: Codes) -> Reading {
     :unmeasured => not first_is_good and not second_is_good
   }
 
+  claim result.is_clipped == has_clipped_current(sensor, plan, codes)
+
   // It runs in an interrupt, in every period.
   claim terminates
   claim never allocates
 
-  if plan.is_for_zero { return :unmeasured }
-  sector = plan.sector
-  first = sensor.microamps(plan.settings.triggers[0], codes[0])
-  second = sensor.microamps(plan.settings.triggers[1], codes[1])
+  if plan.is_for_zero {
+    return Measurement { reading: :unmeasured, is_clipped: false }
+  }
+
+  first = sensor.sample(plan.settings.triggers[0], codes[0])
+  second = sensor.sample(plan.settings.triggers[1], codes[1])
+  Measurement {
+    reading: reconstruct(plan.sector, sensor.microamps(first), sensor.microamps(second)),
+    is_clipped: first == :clipped or second == :clipped,
+  }
+}
+
+// The first sample is taken with one wire high, and the second with two.
+fn reconstruct(sector: Sector, first: Microamps?, second: Microamps?) -> Reading {
   match (first, second) {
     (some(one_high), some(two_high)) => {
       var currents = [two_high - one_high; 3]
@@ -110,33 +125,23 @@ pub fn reconstruct(sensor: Sensor, plan: Plan, codes: Codes) -> Reading {
   }
 }
 
-// Whether the samples show too much current in any wire. A clipped one could be of any size, so
-// it's over every limit.
-pub fn is_over_limit(sensor: Sensor, plan: Plan, codes: Codes, limit: CurrentLimit) -> Bool {
-  claim result
-    == (has_clipped_current(sensor, plan, codes)
-      or not reconstruct(sensor, plan, codes).is_within(limit))
-  claim if plan.is_for_zero { not result }
+// Whether any wire has too much current. A clipped one could be of any size, so it's over every
+// limit.
+pub fn Measurement.is_over_limit(self, limit: CurrentLimit) -> Bool {
+  claim result == (@is_clipped or not @reading.is_within(limit))
 
   // It runs in an interrupt, in every period.
   claim terminates
   claim never allocates
 
-  if plan.is_for_zero { return false }
-  triggers = plan.settings.triggers
-  if sensor.is_clipped(triggers[0], codes[0]) or sensor.is_clipped(triggers[1], codes[1]) {
-    return true
-  }
-
-  first = sensor.microamps(triggers[0], codes[0])
-  second = sensor.microamps(triggers[1], codes[1])
-  match (first, second) {
-    (some(one_high), some(two_high)) =>
-      one_high.abs() > limit or two_high.abs() > limit or (two_high - one_high).abs() > limit
-    (some(only), none) | (none, some(only)) => only.abs() > limit
-    (none, none) => false
+  @is_clipped or match @reading {
+    :all_three(Currents { a, b, c }) => exceeds(a, limit) or exceeds(b, limit) or exceeds(c, limit)
+    :only_one(_, microamps) => exceeds(microamps, limit)
+    :unmeasured => false
   }
 }
+
+fn exceeds(microamps: Int, limit: CurrentLimit) -> Bool { microamps > limit or microamps < -limit }
 
 // The sensor once a period's samples are in. Only a good sample of its zero changes it.
 pub fn recalibrate(sensor: Sensor, plan: Plan, codes: Codes) -> Sensor {
@@ -152,20 +157,24 @@ pub fn recalibrate(sensor: Sensor, plan: Plan, codes: Codes) -> Sensor {
   claim terminates
   claim never allocates
 
-  if not plan.is_for_zero or plan.settings.triggers[0] is none { return sensor }
-  code = codes[0] else return sensor
-  if 0 < code < sensor.highest_code { Sensor { ..sensor, zero_code: code } } else { sensor }
+  if not plan.is_for_zero { return sensor }
+  :good(zero_code) = sensor.sample(plan.settings.triggers[0], codes[0]) else return sensor
+  Sensor { ..sensor, zero_code }
+}
+
+// A sample that had no trigger is missing, whatever code the converter still holds.
+type Sample = missing | clipped | good(u16)
+
+fn Sensor.sample(self, trigger: u16?, converted: u16?) -> Sample {
+  code = converted else return :missing
+  if trigger is none { return :missing }
+  if code == 0 or code >= @highest_code { :clipped } else { :good(code) }
 }
 
 // Any 16-bit code times any 32-bit scale.
-type Sample = Int where -(1 << 47) <= it <= 1 << 47
+type Microamps = Int where -(1 << 47) <= it <= 1 << 47
 
-fn Sensor.microamps(self, trigger: u16?, converted: u16?) -> Sample? {
-  code = try converted
-  if trigger is none or @is_clipped(trigger, code) { return none }
+fn Sensor.microamps(self, sample: Sample) -> Microamps? {
+  :good(code) = sample else return none
   (Int(code) - Int(@zero_code)) * Int(@microamps_per_code)
-}
-
-fn Sensor.is_clipped(self, trigger: u16?, converted: u16?) -> Bool {
-  trigger is not none and converted is some(code) and (code == 0 or code >= @highest_code)
 }

@@ -10,7 +10,7 @@ fn plan_at(amplitude: u16, angle: u16, measure_zero: Bool = false) -> Plan {
 }
 
 fn read_at(amplitude: u16, angle: u16, codes: Codes) -> Reading {
-  reconstruct(pump_sensor, plan_at(amplitude, angle), codes)
+  measure(pump_sensor, plan_at(amplitude, angle), codes).reading
 }
 
 // The plain version of the sensor adds up the wires that are high at the trigger.
@@ -22,7 +22,7 @@ fn code_at(plan: Plan, trigger: u16?, currents: Currents) -> u16? {
 }
 
 fn is_over_at(amplitude: u16, angle: u16, codes: Codes, limit: CurrentLimit) -> Bool {
-  is_over_limit(pump_sensor, plan_at(amplitude, angle), codes, limit)
+  measure(pump_sensor, plan_at(amplitude, angle), codes).is_over_limit(limit)
 }
 
 test "the three currents come back in every sector" {
@@ -30,7 +30,7 @@ test "the three currents come back in every sector" {
   currents = Currents { a: 3_000_000, b: -7_000_000, c: 4_000_000 }
   [first, second] = plan.settings.triggers
   codes = [code_at(plan, first, currents), code_at(plan, second, currents)]
-  expect reconstruct(pump_sensor, plan, codes) == :all_three(currents)
+  expect measure(pump_sensor, plan, codes).reading == :all_three(currents)
 }
 
 test "a code left over from a window that's now too short is ignored" {
@@ -47,7 +47,7 @@ test "a clipped or missing sample isn't a measurement" {
 
 test "an amplifier may invert" {
   sensor = Sensor { ..pump_sensor, microamps_per_code: -10_000 }
-  expect reconstruct(sensor, plan_at(0, 0), [2047, 2045])
+  expect measure(sensor, plan_at(0, 0), [2047, 2045]).reading
     == :all_three(Currents { a: 10_000, b: 20_000, c: -30_000 })
 }
 
@@ -83,8 +83,9 @@ test "with a window shut, the limit applies to the other sample alone" {
 }
 
 test "a sample of the zero isn't a current, and is never over the limit" (codes: Codes) {
-  expect reconstruct(pump_sensor, plan_at(0, 5461, measure_zero: true), codes) == :unmeasured
-  expect not is_over_limit(pump_sensor, plan_at(0, 5461, measure_zero: true), codes, 1)
+  measured = measure(pump_sensor, plan_at(0, 5461, measure_zero: true), codes)
+  expect measured.reading == :unmeasured
+  expect not measured.is_over_limit(1)
 }
 
 test "a sample of the zero replaces it, unless it's clipped or missing" {
