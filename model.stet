@@ -145,6 +145,10 @@ spec fn Inverter.is_held_off(self) -> Bool {
   @hardware.is_latched or @driver.state is :stopped | :faulted(_)
 }
 
+spec fn Inverter.is_in_first_period(self) -> Bool {
+  @driver.is_first_period(@hardware.period_number)
+}
+
 pub fn Inverter.new(
   timing: Timing,
   sensor: Sensor,
@@ -271,8 +275,7 @@ pub data Voltage { amplitude: Amplitude, angle: Angle, expected: Currents?, meas
 // The interrupt's handler, which is done before its period ends.
 fn serve(edit inverter: Inverter, voltage: Voltage) {
   // It's on time if a period has just started, or if it was waiting when the first voltage was set.
-  spec unseen = old inverter.hardware.unseen_periods
-  spec is_on_time = unseen == 1 or (unseen == 0 and old inverter.driver.active is none)
+  spec is_on_time = old inverter.hardware.unseen_periods == 1 or (old inverter).is_in_first_period()
   claim if old inverter.driver.state == :running and is_on_time {
     if succeeds {
       inverter.driver.state == :running and inverter.hardware.unseen_periods == 0
@@ -307,7 +310,7 @@ pub fn run_from_first_voltage(
 
   // The steps show that each interrupt is on time. Without them the proof needs a long search.
   prove inverter.driver.state == :running and inverter.hardware.unseen_periods == 0
-  prove inverter.driver.active is none
+  prove inverter.is_in_first_period()
   if waiting is some(voltage) { serve(edit inverter, voltage) }
   for voltage in later {
     // Each interrupt leaves the driver in step with the timer, as the first voltage did.

@@ -295,10 +295,18 @@ pub fn Driver.clear_fault(edit self) fails Problem uses Bridge {
   @check_latch()
 }
 
+// Whether this period is still that of a running driver's first voltage. The mirror stays in that
+// period, with no active plan, until a reading in a later one.
+internal spec fn Driver.is_first_period(self, period: u32) -> Bool {
+  @active is none and period == @period_number
+}
+
 // Whether a reading has to move the mirror on by a period. None does until the period of the first
 // voltage is over.
 spec fn Driver.is_reading_due(self) -> Bool {
-  @state == :running and not (@active is none and is_timer_in(@period_number))
+  is_still_first = Bridge.period_number called
+    and every Bridge.period_number() returned now { @is_first_period(now) }
+  @state == :running and not is_still_first
 }
 
 // Returns what was measured in the period that has just ended. After the period of its first
@@ -382,7 +390,8 @@ pub fn Driver.read_currents(edit self) -> Reading fails Problem uses Bridge {
   if @state == :starting { return :unmeasured }
 
   // The first voltage may have been set while this period's interrupt was still waiting.
-  if @active is none and called_in == @period_number { return :unmeasured }
+  is_first_period = @active is none and called_in == @period_number
+  if is_first_period { return :unmeasured }
 
   @period_number = @period_number +% 1
   @check_period(called_in)
@@ -520,24 +529,11 @@ pub fn Driver.set_voltage(
   }
 
   @check_started()
-  is_first = @state == :starting
-  if is_first { @period_number = Bridge.period_number() }
-  var plan = settings.plan(@timing, amplitude, angle, @corrections(expected))
-  if measure_zero { plan = plan.with_zero_if_room(@timing) }
-  Bridge.load(plan.settings)
-  @loaded = plan
-  if is_first {
-    Bridge.enable()
-    @state = :running
-  }
 
-  @check_latch()
-  ended_in = Bridge.period_number()
-
-  // If a period has ended, there's no telling whether the switches were enabled in time for the new
-  // one. So its samples are passed over, as if they weren't.
-  if is_first and ended_in == @period_number +% 1 { @period_number = ended_in }
-  @check_period(ended_in)
+  // The first voltage has no reading before it to say which period its work begins in.
+  first_began_in: u32? = if @state == :starting { Bridge.period_number() } else { none }
+  plan = @plan_for(amplitude, angle, expected, measure_zero)
+  if first_began_in is some(period) { @load_first(plan, period) } else { @load_next(plan) }
 }
 
 // Whether a pulse of the latest voltage had no room for all of its correction, so that the motor
@@ -563,8 +559,45 @@ pub fn Driver.zero_code(self) -> u16 {
   @sensor.zero_code
 }
 
+fn Driver.plan_for(
+  self,
+  amplitude: Amplitude,
+  angle: Angle,
+  expected: Currents?,
+  measure_zero: Bool,
+) -> Plan {
+  plan = settings.plan(@timing, amplitude, angle, @corrections(expected))
+  if measure_zero { plan.with_zero_if_room(@timing) } else { plan }
+}
+
 fn Driver.corrections(self, expected: Currents?) -> Corrections? {
   dead_time.ticks_to_add(@timing, try @band_microamps, expected else @reports.currents())
+}
+
+fn Driver.load_first(edit self, plan: Plan, began_in: u32) fails Problem {
+  proved require @state == :starting and plan.is_sound(@timing)
+
+  Bridge.load(plan.settings)
+  Bridge.enable()
+  @loaded = plan
+  @state = :running
+  @period_number = began_in
+  @check_latch()
+  ended_in = Bridge.period_number()
+
+  // If a period has ended, there's no telling whether the switches were enabled in time for the new
+  // one. So its samples are passed over, as if they weren't.
+  if ended_in == began_in +% 1 { @period_number = ended_in }
+  @check_period(ended_in)
+}
+
+fn Driver.load_next(edit self, plan: Plan) fails Problem {
+  proved require @state == :running and plan.is_sound(@timing)
+
+  Bridge.load(plan.settings)
+  @loaded = plan
+  @check_latch()
+  @check_period(Bridge.period_number())
 }
 
 fn Driver.check_started(self) fails Problem {
