@@ -425,108 +425,49 @@ pub fn Driver.set_voltage(
   expected: Currents? = none,
   measure_zero: Bool = false,
 ) fails Problem uses Bridge {
-  spec used = expected else (old @reports).currents()
-  spec added = (old @band_microamps).map(band => dead_time.ticks_to_add(old @timing, band, used))
-  spec usual = settings.plan(old @timing, amplitude, angle, added)
-  spec planned = if measure_zero { usual.with_zero_if_room(old @timing) } else { usual }
+  spec planned = (old self).plan_for(amplitude, angle, expected, measure_zero)
 
-  // Nothing stops a healthy driver, and one that's starting does enable the switches.
+  // Nothing stops a healthy driver.
   claim fails
     == (not (old @state).is_started()
       or Bridge.is_tripped() returned true
       or (old @state == :starting and not is_timer_within_a_period())
       or (old @state == :running and not is_timer_in(@period_number)))
+
+  // The timer gets just what was planned, so `plan_for` has the rules for the voltage. As in the
+  // timer, the new plan waits, and the one that's running stays.
+  claim before Bridge.load(sent) { sent == planned.settings }
+  claim if succeeds {
+    Bridge.load called and @state == :running and @loaded == planned and @active == old @active
+  }
+
+  // No request for the zero comes from anywhere but the caller.
+  claim if not measure_zero and not (old self).is_asked_for_zero() { not @is_asked_for_zero() }
+
+  // Only the first voltage takes its period from the timer, and it enables the switches once they
+  // have settings.
   claim before Bridge.load(_) { old @state == :running or Bridge.period_number called }
+  claim before Bridge.enable() { Bridge.load called }
   claim if old @state == :starting {
-    any Bridge.period_number() returned now { now == @period_number }
+    (fails or Bridge.enable called)
+      and any Bridge.period_number() returned now { now == @period_number }
   } else {
     @period_number == old @period_number
   }
 
-  claim if succeeds { Bridge.disable never called }
-  claim if succeeds and old @state == :starting { Bridge.enable called }
-  claim if fails and (old @state).is_started() { @state is :faulted(_) }
-
-  claim before Bridge.load(sent) { sent == planned.settings }
-
-  // A voltage is planned just as if it hadn't asked for the zero, unless its period samples that.
-  claim if succeeds and @loaded != usual {
-    measure_zero
-      and @loaded is some(latest)
-      and latest.is_for_zero
-      and latest.settings.triggers[0] is some(at)
-      and latest.settings.is_idle(@timing, at)
-  }
-
-  // Asking for the zero moves no edge. It's sampled as the period ends, whenever that's in quiet.
-  claim before Bridge.load(sent) { sent.legs == usual.settings.legs }
-  claim before Bridge.load(sent) {
-    at = old @timing.period - old @timing.sample_time
-    if measure_zero and sent.is_idle(old @timing, at) {
-      sent.triggers[0] == u16(at) and sent.triggers[1] is none
-    } else {
-      sent == usual.settings
-    }
-  }
-
-  // The caller is told which it was.
-  claim if succeeds {
-    at = @timing.period - @timing.sample_time
-    @samples_zero() == (measure_zero and usual.settings.is_idle(@timing, at))
-  }
-
-  claim if not measure_zero and not (old self).is_asked_for_zero() { not @is_asked_for_zero() }
-  claim before Bridge.load(sent) {
-    if old @band_microamps is none { sent.delivers(old @timing, amplitude, angle) }
-  }
-
-  // With a band, the motor gets that voltage with the pauses too, if its currents flow the way that
-  // the driver took them to.
-  claim before Bridge.load(sent) {
-    if old @band_microamps is some(band)
-        and not planned.is_cut
-        and dead_time.fills_band(used, band) {
-      sent.delivers_with_pauses(old @timing, amplitude, angle, [used.a, used.b, used.c])
-    }
-  }
-
-  // However wrong those currents are, no pulse is over a dead time from the modulation's length.
-  spec asked = modulation.modulate(old @timing, amplitude, angle)
-  claim before Bridge.load(sent) {
-    every wire: Wire {
-      pause = old @timing.dead_time
-      width = sent.leg(wire).low_on - sent.leg(wire).low_off - pause
-      -pause <= width - asked.of(wire) <= pause
-    }
-  }
-
-  claim if succeeds { Bridge.load called and @state == :running }
-  claim before Bridge.enable() { Bridge.load called }
-
   // It succeeds only if the latch was clear, and the timer in the mirror's period, when the
   // settings were in.
-  claim if succeeds {
-    after Bridge.load(_) returned _ { Bridge.is_tripped() returned false }
+  claim after Bridge.load(_) returned _ {
+    Bridge.is_tripped() returned true or Bridge.period_number called
   }
 
   claim if succeeds {
     last Bridge.period_number() returned now
       and now == @period_number
-      and (old @state == :starting or now == old @period_number)
+      and after Bridge.load(_) returned _ { Bridge.is_tripped() returned false }
   }
 
-  claim after Bridge.load(_) returned _ {
-    Bridge.is_tripped() returned true or Bridge.period_number called
-  }
-
-  // As in the timer, the new plan waits, and the one that's running stays.
-  claim if succeeds { @loaded == planned and @active == old @active }
-
-  proof {
-    if @band_microamps is some(band) {
-      dead_time.pauses_are_made_up(@timing, amplitude, angle, band, used)
-    }
-  }
+  claim if fails and (old @state).is_started() { @state is :faulted(_) }
 
   @check_started()
 
@@ -559,6 +500,7 @@ pub fn Driver.zero_code(self) -> u16 {
   @sensor.zero_code
 }
 
+// Works out a voltage's period. It touches no hardware.
 fn Driver.plan_for(
   self,
   amplitude: Amplitude,
@@ -566,6 +508,37 @@ fn Driver.plan_for(
   expected: Currents?,
   measure_zero: Bool,
 ) -> Plan {
+  spec used = expected else @reports.currents()
+  spec added = @band_microamps.map(band => dead_time.ticks_to_add(@timing, band, used))
+  spec usual = settings.plan(@timing, amplitude, angle, added)
+  spec asked = modulation.modulate(@timing, amplitude, angle)
+
+  // `with_zero_if_room` has the rule for what a request does.
+  claim result == if measure_zero { usual.with_zero_if_room(@timing) } else { usual }
+  claim result.is_sound(@timing)
+
+  // Without a band, the pulses give the voltage. With one, the motor gets it with the pauses too,
+  // if its currents flow the way that the driver took them to.
+  claim match @band_microamps {
+    none => result.settings.delivers(@timing, amplitude, angle)
+    some(band) => if not result.is_cut and dead_time.fills_band(used, band) {
+      result.settings.delivers_with_pauses(@timing, amplitude, angle, [used.a, used.b, used.c])
+    }
+  }
+
+  // However wrong those currents are, no pulse is over a dead time from the modulation's length.
+  claim every wire: Wire {
+    leg = result.settings.leg(wire)
+    width = leg.low_on - leg.low_off - @timing.dead_time
+    (width - asked.of(wire)).abs() <= @timing.dead_time
+  }
+
+  proof {
+    if @band_microamps is some(band) {
+      dead_time.pauses_are_made_up(@timing, amplitude, angle, band, used)
+    }
+  }
+
   plan = settings.plan(@timing, amplitude, angle, @corrections(expected))
   if measure_zero { plan.with_zero_if_room(@timing) } else { plan }
 }

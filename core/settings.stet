@@ -183,10 +183,26 @@ pub fn plan(
 // The same pulses, with a sample of the sensor's zero in place of the currents'. Pulses that end
 // too late leave no room for it, and then the plan stays as it is.
 pub fn Plan.with_zero_if_room(self, timing: Timing) -> Plan {
-  claim result.is_for_zero or result == self
-  claim result.is_cut == @is_cut
-  claim result.settings.legs == @settings.legs and result.settings.period == @settings.period
-  claim if @is_sound(timing) { result.is_sound(timing) }
+  spec trigger = timing.period - timing.sample_time
+
+  // Every leg that `plan` makes has a pause, which ends within its period.
+  proved require every wire: Wire {
+    @settings.leg(wire).low_off < @settings.leg(wire).low_on <= timing.period
+  }
+
+  // The zero is sampled as the period ends, just when the sensor carries nothing then. No edge
+  // moves, and only that sample costs a plan its currents.
+  claim result
+    == if @settings.is_idle(timing, trigger) {
+      Plan {
+        settings: Settings { ..@settings, triggers: [u16(trigger), none] },
+        sector: @sector,
+        is_cut: @is_cut,
+        is_for_zero: true,
+      }
+    } else {
+      self
+    }
 
   // It runs in an interrupt.
   claim terminates
