@@ -141,59 +141,9 @@ pub unique type Driver {
   // Only a driver with a band keeps these.
   internal readonly reports: Reports = Reports {},
 }
-  // No plan outlives a shutdown, so nothing from before one is reported after it.
-  claim @state == :running or (@loaded is none and @active is none)
-
-  // So only a driver that has just been given its first voltage runs with no active plan.
-  claim if @state == :running { @loaded is not none }
-
-  // A stop or a fault forgets every current, and nothing else but a reading changes one.
-  claim if @active is none { @reports == Reports {} }
-  claim every pub method except [read_currents] {
-    if @state == :running { @reports == old @reports }
-  }
-
-  claim every method {
-    before Bridge.load(sent) { sent.is_safe(old @timing) }
-  }
-
-  // A fault is latched. Nothing but `clear_fault` ends it, or lets the switches move again.
-  claim every pub method except [clear_fault] { Bridge.clear_trip never called }
-  claim every pub method except [clear_fault] {
-    if old @state is :faulted(_) { @state == old @state and Bridge.enable never called }
-  }
-
-  // Only a start leads to the switches being enabled, and no call undoes its own shutdown.
-  claim every pub method except [start] { @state != :starting or old @state == :starting }
-  claim every pub method {
-    before Bridge.enable() { old @state == :starting and Bridge.disable never called }
-  }
-
-  // A call that sees the latch set, or sets it, ends in a fault, with the switches disabled too.
-  claim every pub method {
-    if is_latch_known_set() { @state == :faulted(:overcurrent) }
-  }
-  claim every pub method {
-    if @state != old @state and @state is :faulted(_) { Bridge.disable called }
-  }
-
-  // A fault names its cause, and a call fails with the fault that it leaves.
-  claim every pub method {
-    if @state != old @state and @state is :faulted(problem) {
-      problem == :missed_deadline or is_latch_known_set()
-    }
-  }
-  claim every pub method except [amplitude_for, stop, was_cut, samples_zero, zero_code] {
-    // Those can't fail.
-    (fails Problem.overcurrent) == (fails and @state == :faulted(:overcurrent))
-      and (fails Problem.missed_deadline) == (fails and @state == :faulted(:missed_deadline))
-  }
-
-  // model.stet only has the calls that there are today. These keep a new one from putting the
-  // mirror out of step, by disabling the switches or by changing it under a driver that carries on.
-  claim every pub method {
-    if Bridge.disable called { not @state.is_started() }
-  }
+  // The mirror. Only a running driver has plans, so nothing from before a shutdown is reported
+  // after it. model.stet only has the calls that there are today, so no new one may change it.
+  claim if @state == :running { @loaded is not none } else { @loaded is none and @active is none }
   claim every pub method except [read_currents, set_voltage] {
     if @state == :running {
       old @state == :running
@@ -203,20 +153,59 @@ pub unique type Driver {
     }
   }
 
-  // Only a voltage can ask for the zero, and it never changes unasked.
+  // The switches. They only get safe settings, and only a start leads to their being enabled. A
+  // call that disables them never undoes that, or leaves the driver to carry on.
+  claim every method {
+    before Bridge.load(sent) { sent.is_safe(old @timing) }
+  }
+  claim every pub method except [start] { @state != :starting or old @state == :starting }
+  claim every pub method {
+    before Bridge.enable() { old @state == :starting and Bridge.disable never called }
+  }
+  claim every pub method {
+    if Bridge.disable called { not @state.is_started() }
+  }
+
+  // How a fault begins. Of these calls, only a reading sets the latch. One that sees it set, or
+  // sets it, ends in a fault. A new fault disables the switches, and names its cause.
+  claim every method except [read_currents] { Bridge.trip never called }
+  claim every pub method {
+    if is_latch_known_set() { @state == :faulted(:overcurrent) }
+  }
+  claim every pub method {
+    if @state != old @state and @state is :faulted(problem) {
+      Bridge.disable called and (problem == :missed_deadline or is_latch_known_set())
+    }
+  }
+
+  // How a fault ends. Nothing but `clear_fault` clears the latch, or leaves that state.
+  claim every pub method except [clear_fault] {
+    Bridge.clear_trip never called and if old @state is :faulted(_) { @state == old @state }
+  }
+
+  // Failures, of the calls that can fail. A started driver only fails by a fault, and a call fails
+  // with the fault that it leaves.
+  claim every pub method except [amplitude_for, stop, was_cut, samples_zero, zero_code] {
+    (if fails and (old @state).is_started() { @state is :faulted(_) })
+      and (fails Problem.overcurrent) == (fails and @state == :faulted(:overcurrent))
+      and (fails Problem.missed_deadline) == (fails and @state == :faulted(:missed_deadline))
+  }
+
+  // The reported currents. A stop or a fault forgets them, and nothing else but a reading changes
+  // one.
+  claim if @active is none { @reports == Reports {} }
+  claim every pub method except [read_currents] {
+    if @state == :running { @reports == old @reports }
+  }
+
+  // The zero. Only a reading changes it, so it outlasts a stop or a fault. Only a voltage can ask
+  // for it, and it never changes unasked.
+  claim every method except [read_currents] { @sensor == old @sensor }
   claim every pub method except [set_voltage] {
     if not (old self).is_asked_for_zero() { not @is_asked_for_zero() and @sensor == old @sensor }
   }
 
-  // Only the interrupt, or a reading, sets the latch.
-  claim every method except [read_currents] { Bridge.trip never called }
-
-  // No call polls the hardware, so the time that it spends there is bounded.
-  claim every method { hardware_operations() <= 6 }
-
-  // What's claimed of each call is about what the driver was made with. Only its zero may change,
-  // and only at a reading, so that outlasts a stop or a fault.
-  claim every method except [read_currents] { @sensor == old @sensor }
+  // All else that the driver was made with stays, so what's claimed of each call is about that.
   claim every method {
     @timing == old @timing
       and @sensor.highest_code == old @sensor.highest_code
@@ -224,6 +213,9 @@ pub unique type Driver {
       and @limit_microamps == old @limit_microamps
       and @band_microamps == old @band_microamps
   }
+
+  // The work. No call polls the hardware, so the time that it spends there is bounded.
+  claim every method { hardware_operations() <= 6 }
 
 spec fn Driver.is_asked_for_zero(self) -> Bool {
   (@loaded is some(waiting) and waiting.is_for_zero)
@@ -255,14 +247,10 @@ pub fn Driver.amplitude_for(self, millivolts: u32, supply_millivolts: u32) -> Am
 // Lets the next `set_voltage` enable the switches. It fails while there's a fault.
 pub fn Driver.start(edit self) fails Problem uses Bridge {
   claim fails == (old @state is :faulted(_) or Bridge.is_tripped() returned true)
-  claim if succeeds { Bridge.is_tripped() returned false }
   claim if succeeds {
-    @state == (if old @state == :running { :running } else { :starting })
-      and Bridge.disable never called
-  }
-
-  claim if succeeds {
-    @loaded == old @loaded and @active == old @active and @period_number == old @period_number
+    Bridge.is_tripped() returned false
+      and @state == (if old @state == :running { :running } else { :starting })
+      and @period_number == old @period_number
   }
 
   if @state is :faulted(problem) { fail problem }
@@ -314,73 +302,64 @@ spec fn Driver.is_reading_due(self) -> Bool {
 // its limit is an overcurrent, and so is a clipped one if it has a limit. A period that was for the
 // zero is unmeasured, and a good sample from it becomes the zero.
 pub fn Driver.read_currents(edit self) -> Reading fails Problem uses Bridge {
-  // No current above the limit is ever returned.
-  claim if succeeds and @limit_microamps is some(limit) { result.is_within(limit) }
-
-  // Nobody can tell how large a clipped current is, so a driver with a limit never runs on after
-  // one.
-  claim if succeeds and @limit_microamps is not none and old @active is some(finished) {
-    last Bridge.codes() returned codes
-      and not currents.has_clipped_current(old @sensor, finished, codes)
-  }
-
-  // It sets the latch just when the samples that it would have reported from are over the limit.
-  claim (Bridge.trip called)
-    == (old @state == :running
-      and is_timer_in((old @period_number) +% 1)
-      and Bridge.is_tripped() never returned true
-      and @limit_microamps is some(limit)
-      and old @active is some(finished)
-      and last Bridge.codes() returned codes
-      and currents.measure(old @sensor, finished, codes).is_over_limit(limit))
+  spec was = old self
 
   // Nothing stops a healthy driver.
   claim fails
-    == (not (old @state).is_started()
+    == (not was.state.is_started()
       or is_latch_known_set()
-      or ((old self).is_reading_due() and not is_timer_in((old @period_number) +% 1)))
-  claim if succeeds { @state == old @state and Bridge.disable never called }
-  claim if fails and (old @state).is_started() { @state is :faulted(_) }
-
-  // A trip cuts the windows short, so the latch has to be seen clear after the samples are in.
-  claim if succeeds {
-    after Bridge.codes() returned _ { Bridge.is_tripped() returned false }
-  }
-
-  // Likewise, the period has to be the expected one both before and after they're fetched.
-  // Otherwise they could be from an earlier period, or a later one.
-  claim if succeeds and (old self).is_reading_due() {
-    @period_number == (old @period_number) +% 1
-      and is_timer_in(@period_number)
-      and after Bridge.codes() returned _ { Bridge.period_number called }
-  }
-
-  claim before Bridge.codes() { Bridge.period_number called }
-
-  // Only good samples of the plan that ran in that period are reported.
-  claim if succeeds {
-    if old @state == :running and old @active is some(finished) {
-      last Bridge.codes() returned codes
-        and result == currents.measure(old @sensor, finished, codes).reading
-        and @sensor == currents.recalibrate(old @sensor, finished, codes)
-    } else {
-      result == :unmeasured and @sensor == old @sensor
-    }
-  }
-
-  claim if fails { @sensor == old @sensor }
-
-  // Every reading counts toward the currents that are corrected for, even one that's unmeasured.
-  claim if succeeds and @band_microamps is not none { @reports == (old @reports).updated(result) }
+      or (was.is_reading_due() and not is_timer_in(was.period_number +% 1)))
 
   // As in the timer, the plan that was waiting is now running, and repeats unless it's replaced.
-  claim if succeeds { @loaded == old @loaded }
   claim if succeeds {
-    if (old self).is_reading_due() {
-      @active == old @loaded
-    } else {
-      @active is none and @period_number == old @period_number
-    }
+    @state == was.state
+      and @loaded == was.loaded
+      and if was.is_reading_due() {
+        @active == was.loaded and @period_number == was.period_number +% 1
+      } else {
+        @active is none and @period_number == was.period_number
+      }
+  }
+
+  // The period is checked on both sides of fetching the samples, or they could be another's. A trip
+  // cuts the windows short, so the latch has to be seen clear after they're in.
+  claim before Bridge.codes() { Bridge.period_number called }
+  claim if succeeds {
+    (after Bridge.codes() returned _ { Bridge.is_tripped() returned false })
+      and if was.is_reading_due() {
+        after Bridge.codes() returned _ { Bridge.period_number called }
+      }
+  }
+
+  // The reading and the zero come only from good samples of the plan that ran in that period. Every
+  // reading counts toward the currents that are corrected for, even one that's unmeasured.
+  claim if succeeds and was.active is some(finished) {
+    last Bridge.codes() returned codes
+      and result == currents.measure(was.sensor, finished, codes).reading
+      and @sensor == currents.recalibrate(was.sensor, finished, codes)
+  } else {
+    @sensor == was.sensor and if succeeds { result == :unmeasured }
+  }
+
+  claim if succeeds and @band_microamps is not none { @reports == was.reports.updated(result) }
+
+  // It sets the latch just when the samples that it would have reported from are over the limit.
+  claim (Bridge.trip called)
+    == (is_timer_in(was.period_number +% 1)
+      and Bridge.is_tripped() never returned true
+      and @limit_microamps is some(limit)
+      and was.active is some(finished)
+      and last Bridge.codes() returned codes
+      and currents.measure(was.sensor, finished, codes).is_over_limit(limit))
+
+  // This is the harm that the limit prevents, stated apart from that rule in case it's wrong. No
+  // current above it is returned, and the driver never runs on after a clipped one.
+  claim if succeeds and @limit_microamps is some(limit) {
+    result.is_within(limit)
+      and if was.active is some(finished) {
+        last Bridge.codes() returned codes
+          and not currents.has_clipped_current(was.sensor, finished, codes)
+      }
   }
 
   @check_started()
@@ -466,8 +445,6 @@ pub fn Driver.set_voltage(
       and now == @period_number
       and after Bridge.load(_) returned _ { Bridge.is_tripped() returned false }
   }
-
-  claim if fails and (old @state).is_started() { @state is :faulted(_) }
 
   @check_started()
 
