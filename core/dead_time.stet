@@ -21,7 +21,8 @@ pub fn ticks_to_add(timing: Timing, band: Band, currents: Currents) -> Correctio
     result[Int(wire)] == max(-timing.dead_time, min(share, timing.dead_time))
   }
 
-  // From the band on, a whole dead time is made up.
+  // From the band on, a whole dead time is made up. That follows from the claim above, but without
+  // it `pauses_are_made_up` needs a long search.
   claim every wire: Wire {
     (currents.of(wire) < band or result[Int(wire)] == timing.dead_time)
       and (currents.of(wire) > -band or result[Int(wire)] == -timing.dead_time)

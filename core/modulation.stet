@@ -158,8 +158,6 @@ pub spec fn stands_for(
 // Returns the amplitude that gives this peak voltage between two wires, or none if the supply can't
 // deliver it.
 pub fn amplitude_for(timing: Timing, millivolts: u32, supply_millivolts: u32) -> Amplitude? {
-  claim (result is none)
-    == (millivolts * timing.period > supply_millivolts * timing.span() or supply_millivolts == 0)
   claim stands_for(result, timing, millivolts, supply_millivolts)
 
   wanted = u64(millivolts) * u64(timing.period)

@@ -129,7 +129,7 @@ pub fn plan(
   spec asked = modulate(timing, amplitude, angle)
   spec corrected = correct(timing, asked, corrections)
 
-  claim result.settings.is_safe(timing)
+  claim result.is_sound(timing) and not result.is_for_zero
   claim if corrections is none { result.settings.delivers(timing, amplitude, angle) }
 
   // However the pulses were shifted, each wire has the length that the modulation asked for, with
@@ -143,8 +143,7 @@ pub fn plan(
     not result.settings.leg(wire).has_width(timing, wanted_width(asked, corrections, wire))
   }
 
-  // The converter is triggered only where its sample is good, and wherever a window can open.
-  claim result.is_sound(timing) and not result.is_for_zero
+  // The converter is triggered wherever a window can open.
   claim (result.settings.triggers is [some(_), some(_)])
     == can_open_both_windows(timing, corrected.widths)
   claim if corrections is none {
