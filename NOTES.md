@@ -30,6 +30,8 @@ README.md explains the terms, and gives the rest of the rules.
 - A code above the converter's highest counts as clipped.
 - A sample that's missing, wasn't triggered, or is from a period that the switches didn't follow, is left out and never trips the limit.
 - A reading of one wire renews that wire's current for a band. A new zero doesn't change the currents that a band remembers.
+- A period that samples the zero has just the first trigger, one sample time before it ends.
+- `was_cut` and `samples_zero` are false unless the driver is running.
 - A period with no `set_voltage` repeats the same pulses, whatever has been reported since.
 
 ### Starting
