@@ -67,6 +67,8 @@ pub proof fn pauses_are_made_up(
     asked = modulate(timing, amplitude, angle)
     prove planned.settings.leg(:a).ticks_high(currents.of(:a)) == asked.of(:a)
     prove planned.settings.leg(:b).ticks_high(currents.of(:b)) == asked.of(:b)
+
+    // The prover can do without the third wire, but a reader would miss it.
     prove planned.settings.leg(:c).ticks_high(currents.of(:c)) == asked.of(:c)
   }
 }
