@@ -23,7 +23,8 @@ README.md explains the terms, and gives the rest of the rules.
 - The timer has 16 bits. A timing is refused if a time is negative, its dead time or sample time is 0, its period is over 65,535 ticks, or four windows and a dead time don't fit in its period. Without those four, the currents couldn't be measured at zero voltage.
 - Every pulse ends a dead time before its period does, so full amplitude is the supply's voltage less that share of it.
 - A pulse's length is counted before the pause is cut out of it. Each switch turns on a dead time late, and a pulse no longer than that leaves its high switch off.
-- If no shift would open both windows, the pulses stay centered, and only a window that's open anyway is sampled. Without a band, one always is.
+- Both windows open if the middle pulse, and the span less that pulse, are each at least one window. With a band, the longest pulse, and the span less the shortest, also have to be at least two each.
+- Otherwise the pulses stay centered, and only a window that's open anyway is sampled. Without a band, one always is.
 - A band's correction is rounded toward zero. Windows, readings, the limit and the zero's room all go by the corrected pulses, and equal ones may rank either way.
 
 ### Readings

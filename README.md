@@ -90,7 +90,7 @@ The board's own overcurrent trip only sees what the sensor carries, which is nev
 
 ## Making up the dead time
 
-During each pause, a wire's voltage follows its current and not the switches. That takes much of a low voltage: with the simulated rotor held, 30 V drives 2.17 A in place of 4.33. To make it up, give the driver a *band*, which is the current from which a whole dead time is made up.
+During each pause, a wire's voltage follows its current and not the switches. That takes much of a low voltage: with the simulated rotor held, 30 V drives 2.17 A in place of 4.33. To make it up, give the driver a *band*, the current from which a whole dead time is made up.
 
 ```stet
 var driver = Driver(timing, sensor, limit_microamps: 12_000_000, band_microamps: 200_000)
@@ -149,16 +149,19 @@ with Bridge = edit board { driver.start() }
 `stet prove` shows that these hold for every input, under the assumptions that follow them. Currents begin to arrive in the second period after that of the first voltage.
 
 - **The pause.** A wire's two switches are never on together, and have the dead time between them, even from one period into the next.
-- **The voltage.** Without a band, the pulses give the requested voltage between any two wires to within 1.25 ticks, before the dead time takes its share. With a band they're as close with the dead time included, if no pulse is cut, and each current that's corrected for is at least the band and really flows that way through the whole period. `amplitude_for` rounds down by one step in 65,536 at most, and returns none only if the supply is 0 or can't deliver the voltage.
-- **The pulses.** Shifting keeps each length exactly. A band corrects and cuts them as described above, never by more than a dead time, and `was_cut` is true just when one was cut.
-- **The windows.** No switch moves from a settling time before a sample until it ends. The currents get both samples, one window apart, if the middle pulse is at least a window long, and at least a window shorter than the span. With a band, the longest also has to be two windows long, and the shortest two shorter than the span.
+- **The voltage.** Without a band, the pulses give the requested voltage between any two wires to within 1.25 ticks, before the dead time takes its share.
+- **The voltage with a band** is as close with the dead time included, if no pulse is cut. Each current that's corrected for has to be at least the band, and really flow that way through the whole period.
+- **Millivolts.** `amplitude_for` rounds down by one step in 65,536 at most, and returns none only if the supply is 0 or can't deliver the voltage.
+- **The pulses.** Shifting keeps each length exactly. A band corrects and cuts them as described above, and changes none by more than a dead time. `was_cut` is true just when one was cut.
+- **The windows.** No switch moves from a settling time before a sample until it ends. The currents get both samples, one window apart, at all the pulse lengths that NOTES.md gives.
 - **Readings.** A reported current is that wire's true one, in the period that has just ended. It comes only from samples that were triggered and weren't clipped, in a period when the switches were never held off. Once currents arrive, every such sample of a current is reported, unless the call fails.
 - **Asking for the zero** moves no switch's edge. If there's room, the zero is sampled, and that reading is unmeasured and never trips the limit. Otherwise the request changes nothing. `samples_zero` says which it was.
 - **The zero** becomes that sample's code, which is the board's true zero, unless it's clipped or missing. Nothing else changes the sensor. A stop or a fault drops a request and keeps the zero.
 - **The latch.** Once it's set, the switches stay off until `clear_fault` and then `start`. Those two and `set_voltage` succeed only if they've seen it clear, and so does `read_currents` once currents arrive.
 - **Faults.** A call that sees the latch set, or finds the timer in the wrong period, disables the switches. `start`, `read_currents` and `set_voltage` then fail with that `Problem` until `clear_fault` ends it.
-- **The limit.** A driver never returns a current above its limit. Once currents arrive, it sets the latch and faults if a current's sample was clipped, if a sampled wire's true current was over the limit, or if it had both samples and any wire's was. It does so only if a true current was over the limit, or a sampled one had reached an end of the converter's range. It doesn't catch a current that isn't sampled.
-- **A healthy driver keeps running.** Once it's started, `read_currents` and `set_voltage` fail, or disable the switches, only for the latch, the limit or the wrong period, which may be too early as well as too late (see NOTES.md). Whenever the first voltage was set, even with one period ending during the call, only an overcurrent stops a driver whose interrupts are each done before their periods end. That includes one that was waiting.
+- **The limit.** A driver never returns a current above its limit. Once currents arrive, it never runs on if a current's sample was clipped, or a sampled wire's true current was over the limit. Two samples cover all three wires. It sets the latch only if a true current was over the limit, or a sampled one had reached an end of the converter's range. It doesn't catch a current that isn't sampled.
+- **A healthy driver keeps running.** Once it's started, `read_currents` and `set_voltage` fail, or disable the switches, only for the latch, the limit or the wrong period, which may be too early as well as too late (see NOTES.md).
+- **Starting.** The first voltage may be set at any moment, and one period may end during the call. Only an overcurrent then stops the driver, if each interrupt is done before its period ends, even one that was waiting.
 - **The work.** The driver's calls can't panic, overflow or hang, and each makes six hardware operations at most. They allocate nothing of their own, which the compiler checks on the `Bridge` in test/firmware.
 
 ### What the proofs assume
